@@ -1,0 +1,22 @@
+# Notes
+
+## Open questions about the spec
+- **What is a shape's "size" in the key?** Triangles are grouped by how many regions they're made
+  of, which is how readers count them, since few have exactly the same area. Squares are grouped by
+  exact area.
+- **What if the requested total can't be reached?** The spec says "toward", so the nearest figure
+  that was found is still written, with its true total. The command says so and exits with 1, so
+  that a script can't take it for the total that was requested.
+- **How near is "almost", and how small is "too small"?** The spec gives no numbers. We use 1/40 of
+  the frame's width for the first and 1/24 for the second, which are 2.25 mm and 3.75 mm in a figure
+  that's printed 9 cm wide.
+
+## Rules that must always hold
+1. No reader can find a triangle or a square in the figure that the key missed, even one that's
+   tilted, is made of smaller regions, or has a side that was drawn in several pieces.
+2. No shape is counted twice, and nothing is counted that isn't in the figure.
+3. The key's total is the number of its thumbnails, and each shape has a thumbnail of its own.
+4. Lines either meet exactly or plainly miss. Three lines never almost meet.
+5. Every counted shape is big enough to see.
+6. The same options always give the same figure, so a key matches its puzzle.
+7. If the figure doesn't have the total that I asked for, I'm told.
