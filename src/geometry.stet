@@ -1,0 +1,94 @@
+// Exact plane geometry. Segments end on whole coordinates and cross at fractions, so nothing that
+// decides a count is ever rounded. As in SVG, y grows downward.
+part proofs/geometry
+
+// The width of every frame, and the largest coordinate.
+pub const extent = 720
+
+pub type Coordinate = Int where 0 <= it <= extent
+
+// A place where a segment may end.
+pub data Peg { x: Coordinate, y: Coordinate }
+
+pub fn Peg.is_before(self, other: Peg) -> Bool { @x < other.x or (@x == other.x and @y < other.y) }
+
+pub fn Peg.point(self) -> Point { Point { x: @x, y: @y, scale: 1 } }
+
+// A crossing's denominator is the cross product of two segments, so it can't be larger than this.
+const max_scale = 2 * extent * extent
+
+type Scale = Int where 1 <= it <= max_scale
+type ScaledCoordinate = Int where 0 <= it <= extent * max_scale
+
+// The point (x / scale, y / scale). It needn't be in lowest terms, so compare by `is_at`.
+pub data Point { x: ScaledCoordinate, y: ScaledCoordinate, scale: Scale }
+
+pub fn Point.is_at(self, other: Point) -> Bool {
+  @x * other.scale == other.x * @scale and @y * other.scale == other.y * @scale
+}
+
+// Orders points from left to right, and then downward. Along any one line, that's the order in
+// which they come.
+fn Point.is_before(self, other: Point) -> Bool {
+  (left, right) = (@x * other.scale, other.x * @scale)
+  left < right or (left == right and @y * other.scale < other.y * @scale)
+}
+
+// The ends are kept in order, so two segments are equal if they cover the same points.
+pub data Segment { start: Peg, end: Peg } where start.is_before(end)
+
+// Returns none if the pegs are the same.
+pub fn Segment.between(a: Peg, b: Peg) -> Segment? {
+  if a == b { return none }
+  if a.is_before(b) { Segment { start: a, end: b } } else { Segment { start: b, end: a } }
+}
+
+pub fn Segment.dx(self) -> Int { @end.x - @start.x }
+pub fn Segment.dy(self) -> Int { @end.y - @start.y }
+pub fn Segment.length_squared(self) -> Int { @dx() * @dx() + @dy() * @dy() }
+pub fn Segment.cross(self, other: Segment) -> Int { @dx() * other.dy() - @dy() * other.dx() }
+pub fn Segment.dot(self, other: Segment) -> Int { @dx() * other.dx() + @dy() * other.dy() }
+pub fn Segment.is_parallel_to(self, other: Segment) -> Bool { @cross(other) == 0 }
+
+// The point's signed distance from this segment's line, times the segment's length and the point's
+// scale. It's 0 on the line, and has one sign on each side of it.
+pub fn Segment.offset(self, point: Point) -> Int {
+  @dx() * (point.y - @start.y * point.scale) - @dy() * (point.x - @start.x * point.scale)
+}
+
+// Whether the point is on this segment, which includes its ends.
+pub fn Segment.has(self, point: Point) -> Bool {
+  @offset(point) == 0 and not point.is_before(@start.point()) and not @end.point().is_before(point)
+}
+
+// Returns the point that two segments share, even if it's an end of one or both. Parallel segments
+// have no crossing.
+pub fn Segment.crossing(self, other: Segment) -> Point? {
+  claim if result is some(point) { @has(point) and other.has(point) }
+  claim if result is not none { not @is_parallel_to(other) }
+  claim if result is none and not @is_parallel_to(other) {
+    every point: Point { not (@has(point) and other.has(point)) }
+  }
+
+  turn = @cross(other)
+  if turn == 0 { return none }
+
+  // The lines cross at here / scale of the way along this segment, and there / scale of the other.
+  sign = if turn > 0 { 1 } else { -1 }
+  scale = turn * sign
+  here = other.offset(@start.point()) * sign
+  there = -@offset(other.start.point()) * sign
+  prove every point: Point {
+    if @has(point) and other.has(point) { 0 <= here <= scale and 0 <= there <= scale }
+  } by {
+    has_where_lines_meet(self, other, point)
+    has_where_lines_meet(other, self, point)
+  }
+
+  if not (0 <= here <= scale and 0 <= there <= scale) { return none }
+
+  found = Point { x: @start.x * scale + here * @dx(), y: @start.y * scale + here * @dy(), scale }
+  proof has_where_lines_meet(self, other, found)
+  proof has_where_lines_meet(other, self, found)
+  found
+}
