@@ -92,3 +92,50 @@ pub fn Segment.crossing(self, other: Segment) -> Point? {
   proof has_where_lines_meet(other, self, found)
   found
 }
+
+// Whether the two lie along one line, and overlap or touch end to end.
+pub fn Segment.joins(self, other: Segment) -> Bool {
+  claim if result { @is_parallel_to(other) }
+  claim if result { @has(other.start.point()) or other.has(@start.point()) }
+  claim if not result and @is_parallel_to(other) {
+    every point: Point { not (@has(point) and other.has(point)) }
+  }
+
+  prove every point: Point {
+    if @is_parallel_to(other) and @has(point) and other.has(point) {
+      @offset(other.start.point()) == 0
+        and not @end.is_before(other.start)
+        and not other.end.is_before(@start)
+    }
+  } by {
+    same_line(self, other, point, other.start.point())
+    keeps_order(point, @end, other.start)
+    keeps_order(point, other.end, @start)
+  }
+
+  proof if @is_parallel_to(other) and @offset(other.start.point()) == 0 {
+    same_line(self, other, other.start.point(), @start.point())
+  }
+
+  @is_parallel_to(other)
+    and @offset(other.start.point()) == 0
+    and not @end.is_before(other.start)
+    and not other.end.is_before(@start)
+}
+
+// Returns the one segment that covers exactly what the two do.
+pub fn Segment.joined(self, other: Segment) -> Segment {
+  require @joins(other)
+  claim every point: Point { result.has(point) == (@has(point) or other.has(point)) }
+
+  whole = Segment {
+    start: if other.start.is_before(@start) { other.start } else { @start },
+    end: if @end.is_before(other.end) { other.end } else { @end },
+  }
+
+  prove every point: Point { whole.has(point) == (@has(point) or other.has(point)) } by {
+    covers_both(self, other, whole, point)
+  }
+
+  whole
+}

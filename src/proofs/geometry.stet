@@ -64,3 +64,55 @@ proof fn has_where_lines_meet(a: Segment, b: Segment, point: Point) {
     has_if_along(a, point, -b.offset(a.start.point()), -a.cross(b))
   }
 }
+
+// Parallel lines that share one point share every point.
+proof fn same_line(a: Segment, b: Segment, common: Point, point: Point) {
+  require a.cross(b) == 0, a.offset(common) == 0, b.offset(common) == 0
+  claim (a.offset(point) == 0) == (b.offset(point) == 0)
+
+  spec x = point.x * common.scale - common.x * point.scale
+  spec y = point.y * common.scale - common.y * point.scale
+  prove a.offset(point) * common.scale == a.dx() * y - a.dy() * x
+  prove b.offset(point) * common.scale == b.dx() * y - b.dy() * x
+  parallel_to_both(a.dx(), a.dy(), b.dx(), b.dy(), x, y)
+  parallel_to_both(b.dx(), b.dy(), a.dx(), a.dy(), x, y)
+}
+
+proof fn parallel_to_both(ax: Int, ay: Int, bx: Int, by: Int, x: Int, y: Int) {
+  require ax != 0 or ay != 0, ax * by == ay * bx
+  claim if ax * y == ay * x { bx * y == by * x }
+}
+
+proof fn keeps_order(point: Point, first: Peg, second: Peg) {
+  claim if not second.is_before(first) and point.is_before(first.point()) {
+    point.is_before(second.point())
+  }
+
+  claim if not second.is_before(first) and second.point().is_before(point) {
+    first.point().is_before(point)
+  }
+
+  claim if first.is_before(second) {
+    point.is_before(second.point()) or first.point().is_before(point)
+  }
+}
+
+proof fn covers_both(a: Segment, b: Segment, whole: Segment, point: Point) {
+  require a.cross(b) == 0, a.offset(b.start.point()) == 0
+  require not a.end.is_before(b.start), not b.end.is_before(a.start)
+  require whole.start == if b.start.is_before(a.start) { b.start } else { a.start }
+  require whole.end == if a.end.is_before(b.end) { b.end } else { a.end }
+  claim whole.has(point) == (a.has(point) or b.has(point))
+
+  same_line(a, b, b.start.point(), point)
+  prove a.offset(b.end.point()) == 0
+  prove a.offset(whole.start.point()) == 0 and a.offset(whole.end.point()) == 0
+  prove a.cross(whole) == 0
+  same_line(a, whole, whole.start.point(), point)
+  keeps_order(point, whole.start, a.start)
+  keeps_order(point, whole.start, b.start)
+  keeps_order(point, a.end, whole.end)
+  keeps_order(point, b.end, whole.end)
+  keeps_order(point, b.start, a.end)
+  keeps_order(point, a.start, b.end)
+}
