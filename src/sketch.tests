@@ -4,3 +4,40 @@ import ./geometry { Peg, Segment }
 pub fn line(x1: Int, y1: Int, x2: Int, y2: Int) -> Segment {
   Segment.between(Peg { x: x1, y: y1 }, Peg { x: x2, y: y2 }) else panic("a line needs two ends")
 }
+
+// The sides of the polygon with these corners.
+pub fn polygon(corners: [(Int, Int)]) -> List<Segment> {
+  List.filled_by(corners.size, at => {
+    (here, next) = (corners[at], corners[(at + 1) % corners.size])
+    line(here.0, here.1, next.0, next.1)
+  })
+}
+
+pub fn square_at(x: Int, y: Int, side: Int) -> List<Segment> {
+  polygon([(x, y), (x + side, y), (x + side, y + side), (x, y + side)])
+}
+
+// A triangle with `rows` rows of small ones, each of which is drawn by itself.
+pub fn triangle_grid(rows: Int) -> List<Segment> {
+  var pieces = List<Segment>()
+  for row in 0..rows {
+    for column in 0..=row {
+      (x, y) = (360 - 30 * row + 60 * column, 52 * row)
+      pieces.append(polygon([(x, y), (x + 30, y + 52), (x - 30, y + 52)]))
+    }
+  }
+
+  pieces
+}
+
+// A square with both diagonals and both middle lines.
+pub fn flag() -> List<Segment> {
+  square_at(0, 0, 720)
+    + [line(0, 0, 720, 720), line(0, 720, 720, 0), line(360, 0, 360, 720), line(0, 360, 720, 360)]
+}
+
+// A five-pointed star in a pentagon.
+pub fn pentagram() -> List<Segment> {
+  polygon([(360, 0), (720, 262), (582, 685), (138, 685), (0, 262)])
+    + polygon([(360, 0), (582, 685), (0, 262), (720, 262), (138, 685)])
+}

@@ -1,0 +1,93 @@
+// A slow count that works as a reader with a ruler would: it tries sets of points as corners, and
+// checks that each side is inked from end to end. It merges nothing, and calls none of the program.
+import ./geometry { Segment }
+
+// The point (x / w, y / w) in lowest terms, with w > 0.
+pub data Dot { x: Int, y: Int, w: Int }
+
+Dot is Ordered
+
+pub fn dot(x: Int, y: Int, w: Int) -> Dot {
+  common = x.gcd(y).gcd(w) * w.sign()
+  Dot { x: x / common, y: y / common, w: w / common }
+}
+
+// The piece's line, as the a, b and c of ax + by + c = 0.
+fn equation(piece: Segment) -> (Int, Int, Int) {
+  (p, q) = (piece.start, piece.end)
+  (p.y - q.y, q.x - p.x, p.x * q.y - q.x * p.y)
+}
+
+fn is_on(piece: Segment, at: Dot) -> Bool {
+  (a, b, c) = equation(piece)
+  (p, q) = (piece.start, piece.end)
+  a * at.x + b * at.y + c * at.w == 0
+    and min(p.x, q.x) * at.w <= at.x <= max(p.x, q.x) * at.w
+    and min(p.y, q.y) * at.w <= at.y <= max(p.y, q.y) * at.w
+}
+
+// Every end and crossing, in order.
+pub fn dots(pieces: [Segment]) -> List<Dot> {
+  var found = Set<Dot>()
+  for piece in pieces {
+    found.extend([dot(piece.start.x, piece.start.y, 1), dot(piece.end.x, piece.end.y, 1)])
+    for other in pieces {
+      ((a, b, c), (d, e, f)) = (equation(piece), equation(other))
+      if a * e == b * d { continue }
+      at = dot(b * f - c * e, c * d - a * f, a * e - b * d)
+      if is_on(piece, at) and is_on(other, at) { found.add(at) }
+    }
+  }
+
+  found.keys().sorted()
+}
+
+// The step from p to q, times both of their w.
+fn step(p: Dot, q: Dot) -> (i128, i128) {
+  (i128(q.x) * p.w - i128(p.x) * q.w, i128(q.y) * p.w - i128(p.y) * q.w)
+}
+
+fn are_in_line(p: Dot, q: Dot, r: Dot) -> Bool {
+  (u, v) = (step(p, q), step(p, r))
+  u.0 * v.1 == u.1 * v.0
+}
+
+// For each dot, the others that a pen can reach from it by going straight along the ink.
+fn straight_runs(pieces: [Segment], all: [Dot]) -> Map<Dot, Set<Dot>> {
+  var neighbors = Map<Dot, Set<Dot>>()
+  for piece in pieces {
+    along = all.filter(at => is_on(piece, at))
+    for at in along {
+      neighbors.get_or_insert(at, Set()).extend(along.filter(to => to != at))
+    }
+  }
+
+  var runs = Map<Dot, Set<Dot>>()
+  for origin in all {
+    var reached = Set<Dot>(), waiting = neighbors[origin].keys()
+    while waiting.pop() is some(at) {
+      if at == origin or reached.has(at) { continue }
+      reached.add(at)
+      waiting.extend(neighbors[at].keys().filter(to => are_in_line(origin, at, to)))
+    }
+
+    runs[origin] = reached
+  }
+
+  runs
+}
+
+// Each triangle's corners, with everything sorted.
+pub fn triangles(pieces: [Segment]) -> List<List<Dot>> {
+  runs = straight_runs(pieces, dots(pieces))
+  var found = List<List<Dot>>()
+  for p, from_p in runs {
+    for q in from_p {
+      for r in runs[q] {
+        if p < q < r and from_p.has(r) and not are_in_line(p, q, r) { found.push([p, q, r]) }
+      }
+    }
+  }
+
+  found.sorted()
+}
