@@ -91,3 +91,25 @@ pub fn triangles(pieces: [Segment]) -> List<List<Dot>> {
 
   found.sorted()
 }
+
+// Where you get to by walking from p to q, turning right, and walking as far again.
+fn after_turn(p: Dot, q: Dot) -> Dot {
+  (px, py, qx, qy) = (p.x * q.w, p.y * q.w, q.x * p.w, q.y * p.w)
+  dot(qx - (qy - py), qy + (qx - px), p.w * q.w)
+}
+
+// Each square's corners, with everything sorted.
+pub fn squares(pieces: [Segment]) -> List<List<Dot>> {
+  runs = straight_runs(pieces, dots(pieces))
+  var found = Set<List<Dot>>()
+  for p, from_p in runs {
+    for q in from_p {
+      r = after_turn(p, q)
+      if not runs[q].has(r) { continue }
+      s = after_turn(q, r)
+      if runs[r].has(s) and from_p.has(s) { found.add([p, q, r, s].sorted()) }
+    }
+  }
+
+  found.keys().sorted()
+}

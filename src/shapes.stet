@@ -3,15 +3,40 @@
 import ./figure { Figure }
 import ./geometry { Point, Segment }
 
-// The numbers are positions in the figure's segments. They're kept in rising order, which gives
-// each shape just one name.
-pub type Shape = triangle(Size, Size, Size)
+pub table Kind | singular: Str {
+  triangles    | "triangle"
+  squares      | "square"
+}
+
+// The numbers are positions in the figure's segments, in an order that gives each shape just one
+// name. A triangle's rise. A square's are two opposite sides and then the other two, where each
+// pair rises and the lowest of the four comes first.
+pub type Shape = triangle(Size, Size, Size) | square(Size, Size, Size, Size)
+
+pub spec fn is_in(figure: Figure, kind: Kind, shape: Shape) -> Bool {
+  match kind {
+    :triangles => is_triangle(figure.segments, shape)
+    :squares => is_square(figure.segments, shape)
+  }
+}
+
+pub fn find(figure: Figure, kind: Kind) -> List<Shape> {
+  claim every shape: Shape {
+    result.count_of(shape) == if is_in(figure, kind, shape) { 1 } else { 0 }
+  }
+
+  match kind {
+    :triangles => triangles(figure)
+    :squares => squares(figure)
+  }
+}
 
 // Returns the segments that the sides lie on, in order around the shape.
 pub fn Shape.sides(self, figure: Figure) -> List<Segment> {
   lines = figure.segments
   match self {
     :triangle(a, b, c) => [lines[a], lines[b], lines[c]]
+    :square(a, b, c, d) => [lines[a], lines[c], lines[b], lines[d]]
   }
 }
 
@@ -31,13 +56,13 @@ fn make_triangle(a: Segment, b: Segment, c: Segment) -> Bool {
   a.crossing(b) is some(corner) and meet(b, c) and meet(c, a) and not c.has(corner)
 }
 
-pub spec fn is_triangle(lines: [Segment], shape: Shape) -> Bool {
+spec fn is_triangle(lines: [Segment], shape: Shape) -> Bool {
   shape is :triangle(a, b, c)
     and a < b < c < lines.size
     and make_triangle(lines[a], lines[b], lines[c])
 }
 
-pub fn triangles(figure: Figure) -> List<Shape> {
+fn triangles(figure: Figure) -> List<Shape> {
   claim every shape: Shape {
     result.count_of(shape) == if is_triangle(figure.segments, shape) { 1 } else { 0 }
   }
@@ -66,9 +91,83 @@ pub fn triangles(figure: Figure) -> List<Shape> {
 spec fn has_triangles_before(found: [Shape], lines: [Segment], i: Int, j: Int, k: Int) -> Bool {
   every shape: Shape {
     found.count_of(shape)
-      == if is_triangle(lines, shape)
-          and shape is :triangle(a, b, c)
-          and (a < i or (a == i and (b < j or (b == j and c < k)))) {
+      == if is_triangle(lines, shape) and shape is :triangle(a, b, c) and (a, b, c) < (i, j, k) {
+        1
+      } else {
+        0
+      }
+  }
+}
+
+// Whether `rung` crosses both rails at a right angle.
+fn is_rung(rail: Segment, other_rail: Segment, rung: Segment) -> Bool {
+  rail.dot(rung) == 0 and meet(rail, rung) and meet(other_rail, rung)
+}
+
+// Whether the parallel segments a and b are just as far apart as c and d.
+fn are_equally_apart(a: Segment, b: Segment, c: Segment, d: Segment) -> Bool {
+  (width, height) = (a.offset(b.start.point()), c.offset(d.start.point()))
+  width != 0 and width * width * c.length_squared() == height * height * a.length_squared()
+}
+
+spec fn is_square(lines: [Segment], shape: Shape) -> Bool {
+  shape is :square(a, b, c, d)
+    and a < b < lines.size
+    and a < c < d < lines.size
+    and lines[a].is_parallel_to(lines[b])
+    and is_rung(lines[a], lines[b], lines[c])
+    and is_rung(lines[a], lines[b], lines[d])
+    and are_equally_apart(lines[a], lines[b], lines[c], lines[d])
+}
+
+// Finds the squares at every tilt.
+fn squares(figure: Figure) -> List<Shape> {
+  claim every shape: Shape {
+    result.count_of(shape) == if is_square(figure.segments, shape) { 1 } else { 0 }
+  }
+
+  lines = figure.segments
+  var found = List<Shape>()
+  for a in 0..lines.size {
+    invariant has_squares_before(found, lines, a, 0, 0, 0)
+
+    for b in a + 1..lines.size {
+      invariant has_squares_before(found, lines, a, b, 0, 0)
+
+      if not lines[a].is_parallel_to(lines[b]) { continue }
+      for c in a + 1..lines.size {
+        invariant has_squares_before(found, lines, a, b, c, 0)
+
+        if not is_rung(lines[a], lines[b], lines[c]) { continue }
+        for d in c + 1..lines.size {
+          invariant has_squares_before(found, lines, a, b, c, d)
+
+          if are_equally_apart(lines[a], lines[b], lines[c], lines[d])
+              and is_rung(lines[a], lines[b], lines[d]) {
+            found.push(:square(a, b, c, d))
+          }
+        }
+      }
+    }
+  }
+
+  found
+}
+
+// Whether `found` holds each square that the search comes to before (i, j, k, l), just once.
+spec fn has_squares_before(
+  found: [Shape],
+  lines: [Segment],
+  i: Int,
+  j: Int,
+  k: Int,
+  l: Int,
+) -> Bool {
+  every shape: Shape {
+    found.count_of(shape)
+      == if is_square(lines, shape)
+          and shape is :square(a, b, c, d)
+          and (a, b, c, d) < (i, j, k, l) {
             1
           } else {
             0

@@ -41,3 +41,13 @@ pub fn pentagram() -> List<Segment> {
   polygon([(360, 0), (720, 262), (582, 685), (138, 685), (0, 262)])
     + polygon([(360, 0), (582, 685), (0, 262), (720, 262), (138, 685)])
 }
+
+// A board of small squares, each of which is drawn by itself.
+pub fn square_grid(cells: Int, side: Int) -> List<Segment> {
+  var pieces = List<Segment>()
+  for at in 0..cells * cells {
+    pieces.append(square_at(at % cells * side, at / cells * side, side))
+  }
+
+  pieces
+}
