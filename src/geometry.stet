@@ -64,6 +64,7 @@ pub fn Segment.has(self, point: Point) -> Bool {
 // Returns the point that two segments share, even if it's an end of one or both. Parallel segments
 // have no crossing.
 pub fn Segment.crossing(self, other: Segment) -> Point? {
+  claim never panics
   claim if result is some(point) { @has(point) and other.has(point) }
   claim if result is not none { not @is_parallel_to(other) }
   claim if result is none and not @is_parallel_to(other) {
@@ -87,6 +88,8 @@ pub fn Segment.crossing(self, other: Segment) -> Point? {
 
   if not (0 <= here <= scale and 0 <= there <= scale) { return none }
 
+  proof stays_between(@start.x, @end.x, here, scale)
+  proof stays_between(@start.y, @end.y, here, scale)
   found = Point { x: @start.x * scale + here * @dx(), y: @start.y * scale + here * @dy(), scale }
   proof has_where_lines_meet(self, other, found)
   proof has_where_lines_meet(other, self, found)

@@ -3,6 +3,8 @@
 import ./figure { Figure }
 import ./geometry { Point, Segment }
 
+part proofs/shapes
+
 pub table Kind | singular: Str {
   triangles    | "triangle"
   squares      | "square"
@@ -53,7 +55,7 @@ fn meet(a: Segment, b: Segment) -> Bool { a.crossing(b) is not none }
 // Three segments make a triangle if each crosses the others, unless they all pass through one
 // point.
 fn make_triangle(a: Segment, b: Segment, c: Segment) -> Bool {
-  a.crossing(b) is some(corner) and meet(b, c) and meet(c, a) and not c.has(corner)
+  a.crossing(b) is some(corner) and meet(b, c) and meet(c, a) and c.offset(corner) != 0
 }
 
 spec fn is_triangle(lines: [Segment], shape: Shape) -> Bool {

@@ -41,6 +41,11 @@ proof fn has_if_along(segment: Segment, point: Point, share: Int, whole: Int) {
   }
 }
 
+proof fn stays_between(first: Coordinate, last: Coordinate, share: Int, whole: Int) {
+  require 0 <= share <= whole
+  claim 0 <= first * whole + share * (last - first) <= extent * whole
+}
+
 // Cramer's rule, for a point that's on the lines of both segments.
 proof fn where_lines_meet(a: Segment, b: Segment, point: Point) {
   require a.offset(point) == 0, b.offset(point) == 0
@@ -66,7 +71,7 @@ proof fn has_where_lines_meet(a: Segment, b: Segment, point: Point) {
 }
 
 // Parallel lines that share one point share every point.
-proof fn same_line(a: Segment, b: Segment, common: Point, point: Point) {
+pub proof fn same_line(a: Segment, b: Segment, common: Point, point: Point) {
   require a.cross(b) == 0, a.offset(common) == 0, b.offset(common) == 0
   claim (a.offset(point) == 0) == (b.offset(point) == 0)
 
@@ -115,4 +120,39 @@ proof fn covers_both(a: Segment, b: Segment, whole: Segment, point: Point) {
   keeps_order(point, b.end, whole.end)
   keeps_order(point, b.start, a.end)
   keeps_order(point, a.start, b.end)
+}
+
+// Lines that aren't parallel meet in just one place, however that point is written.
+pub proof fn meet_once(a: Segment, b: Segment, p: Point, q: Point, third: Segment) {
+  require a.cross(b) != 0, a.offset(p) == 0, b.offset(p) == 0, a.offset(q) == 0, b.offset(q) == 0
+  claim (third.offset(p) == 0) == (third.offset(q) == 0)
+
+  where_lines_meet(a, b, p)
+  where_lines_meet(a, b, q)
+  spec share = b.offset(a.start.point())
+  same_fraction(p.x, p.scale, q.x, q.scale, a.start.x, share * a.dx(), a.cross(b))
+  same_fraction(p.y, p.scale, q.y, q.scale, a.start.y, share * a.dy(), a.cross(b))
+  prove third.offset(p) * q.scale == third.offset(q) * p.scale
+  zero_together(third.offset(p), q.scale, third.offset(q), p.scale)
+}
+
+// Two fractions that both equal base + step / whole are equal.
+proof fn same_fraction(
+  m: Int,
+  m_scale: Int,
+  n: Int,
+  n_scale: Int,
+  base: Int,
+  step: Int,
+  whole: Int,
+) {
+  require whole != 0
+  require (m - base * m_scale) * whole == step * m_scale,
+    (n - base * n_scale) * whole == step * n_scale
+  claim m * n_scale == n * m_scale
+}
+
+proof fn zero_together(m: Int, m_factor: Int, n: Int, n_factor: Int) {
+  require m_factor > 0, n_factor > 0, m * m_factor == n * n_factor
+  claim (m == 0) == (n == 0)
 }
