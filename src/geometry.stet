@@ -142,3 +142,24 @@ pub fn Segment.joined(self, other: Segment) -> Segment {
 
   whole
 }
+
+// Whether the point is less than `distance` from this segment's line, which goes on past its ends.
+pub fn Segment.is_line_within(self, distance: Coordinate, point: Point) -> Bool {
+  squared(@offset(point)) < squared(distance * point.scale) * @length_squared()
+}
+
+// Whether the point is less than `distance` from some point of this segment.
+pub fn Segment.is_within(self, distance: Coordinate, point: Point) -> Bool {
+  if not @is_line_within(distance, point) { return false }
+  along = @dx() * (point.x - @start.x * point.scale) + @dy() * (point.y - @start.y * point.scale)
+  if along < 0 { return @start.is_within(distance, point) }
+  if along > @length_squared() * point.scale { return @end.is_within(distance, point) }
+  true
+}
+
+fn Peg.is_within(self, distance: Coordinate, point: Point) -> Bool {
+  squared(point.x - @x * point.scale) + squared(point.y - @y * point.scale)
+    < squared(distance * point.scale)
+}
+
+fn squared(n: Int) -> i128 { i128(n) * n }

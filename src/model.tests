@@ -113,3 +113,48 @@ pub fn squares(pieces: [Segment]) -> List<List<Dot>> {
 
   found.keys().sorted()
 }
+
+fn Dot.floats(self) -> (F64, F64) { (F64(@x) / F64(@w), F64(@y) / F64(@w)) }
+
+fn distance(p: (F64, F64), q: (F64, F64)) -> F64 { (p.0 - q.0).hypot(p.1 - q.1) }
+
+// The least distance by which a piece misses an end or a crossing of the others, in floating point.
+pub fn closest_miss(pieces: [Segment]) -> F64 {
+  var closest = F64.infinity()
+  for at in dots(pieces) {
+    for piece in pieces.filter(each_piece => not is_on(each_piece, at)) {
+      (x, y) = at.floats()
+      (x0, y0) = (F64(piece.start.x), F64(piece.start.y))
+      (dx, dy) = (F64(piece.end.x) - x0, F64(piece.end.y) - y0)
+      share = (((x - x0) * dx + (y - y0) * dy) / (dx * dx + dy * dy)).clamp(0.0, 1.0)
+      closest = min(closest, distance((x, y), (x0 + share * dx, y0 + share * dy)))
+    }
+  }
+
+  closest
+}
+
+// A square's side, or a triangle's least height, from its sorted corners.
+pub fn width(corners: [Dot]) -> F64 {
+  (p, q, r) = (corners[0].floats(), corners[1].floats(), corners[2].floats())
+  if corners.size == 4 { return distance(p, q) }
+  twice_area = ((q.0 - p.0) * (r.1 - p.1) - (q.1 - p.1) * (r.0 - p.0)).abs()
+  twice_area / max(distance(p, q), max(distance(q, r), distance(r, p)))
+}
+
+// The tangent of the smallest angle between two pieces that cross.
+pub fn slightest_slope(pieces: [Segment]) -> F64 {
+  var slightest = F64.infinity()
+  for at in dots(pieces) {
+    through = pieces.filter(piece => is_on(piece, at)).map(piece => equation(piece))
+    for (a, b, _) in through {
+      for (d, e, _) in through {
+        if a * e != b * d {
+          slightest = min(slightest, (F64(a * e - b * d) / F64(a * d + b * e)).abs())
+        }
+      }
+    }
+  }
+
+  slightest
+}

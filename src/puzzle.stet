@@ -1,0 +1,25 @@
+// A figure with its answer. Only `Puzzle.of` can make one, so whatever gets drawn has passed it.
+import ./figure { Figure }
+import ./legibility { has_no_near_miss, is_clear, is_visible }
+import ./shapes { Kind, Shape }
+
+pub type Puzzle {
+  pub readonly figure: Figure,
+  pub readonly kind: Kind,
+  pub readonly answers: List<Shape>,
+}
+  claim every shape: Shape {
+    @answers.count_of(shape) == if shapes.is_in(@figure, @kind, shape) { 1 } else { 0 }
+  }
+  claim has_no_near_miss(@figure.segments)
+  claim every shape in @answers { is_visible(@figure, shape) }
+
+// Returns none if lines almost meet, or a shape of this kind is too small to see.
+pub fn Puzzle.of(take figure: Figure, kind: Kind) -> Puzzle? {
+  if not is_clear(figure) { return none }
+  answers = shapes.find(figure, kind)
+  if not answers.all(shape => is_visible(figure, shape)) { return none }
+  Puzzle { figure, kind, answers }
+}
+
+pub fn Puzzle.total(self) -> Size { @answers.size }
