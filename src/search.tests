@@ -1,0 +1,39 @@
+import ./model
+
+table Style   | kind: Kind | frame: Frame {
+  in_triangle | :triangles | :triangle
+  in_square   | :triangles | :square
+  in_hexagon  | :triangles | :hexagon
+  squares     | :squares   | :square
+}
+
+fn made(style: Style, total: Total, seed: Int) -> Puzzle {
+  make(Request { kind: style.kind, frame: style.frame, total, seed })
+}
+
+test "every total up to 60 is reached" {
+  total = each(1..=60)
+  expect made(each(Style.all), total, total).total() == total
+}
+
+test "the model agrees with what's made, and finds it legible" {
+  (style, total) = (each(Style.all), each(7, 24, 45))
+  lines = made(style, total, each(-1, 2, Int.max_value())).figure.segments
+  found = if style.kind is :squares { model.squares(lines) } else { model.triangles(lines) }
+  expect found.size == total
+  expect model.closest_miss(lines) >= 18.0 - 1e-9
+  expect found.all(corners => model.width(corners) >= 30.0 - 1e-9)
+}
+
+test "a seed repeats its figure, and other seeds mostly give others" {
+  style = each(Style.all)
+  figures = List.filled_by(10, seed => made(style, 22, seed).figure.segments)
+  expect made(style, 22, 3).figure.segments == figures[3]
+  expect Set.of(figures).size >= 7
+}
+
+test "a total that can't be reached gives the nearest" {
+  expect made(:in_triangle, 0, 1).total() == 1
+  expect made(:squares, 0, 1).total() == 1
+  expect made(:in_hexagon, 0, 1).total() == 0
+}
