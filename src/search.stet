@@ -13,7 +13,7 @@ const attempts = 160
 const symmetric_attempts = 100  // Only the later ones may break the symmetry to get closer.
 const patience = 150  // An attempt ends after this many steps in a row that get no closer.
 
-pub type Total = Int where it >= 0
+pub type Total = Int where it >= 0, "can't be negative"
 
 pub data Request { kind: Kind, frame: Frame, total: Total, seed: Int }
 

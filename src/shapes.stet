@@ -10,6 +10,9 @@ pub table Kind | singular: Str {
   squares      | "square"
 }
 
+// As in "1 square" or "24 triangles".
+pub fn Kind.counted(self, count: Int) -> Text { count.with_noun(@singular, @name) }
+
 // The numbers are positions in the figure's segments, in an order that gives each shape just one
 // name. A triangle's rise. A square's are two opposite sides and then the other two, where each
 // pair rises and the lowest of the four comes first.

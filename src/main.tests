@@ -1,0 +1,75 @@
+// These tests run the real main on a simulated machine.
+import server/scenarios { CommandResult, read_file, run_command }
+import ./model
+import ./reader
+
+fn with_tool(scene: fn()) { scenarios.run(main, autostart: false, scene) }
+
+// What a command prints, if it succeeds quietly.
+fn printed(arguments: Str) -> Text {
+  run = run_command(arguments)
+  expect run.exit_code == 0 and run.stderr == ""
+  run.stdout
+}
+
+test "the printed puzzle has the requested total, and doesn't tell it" with scenarios {
+  with_tool(() => {
+    sheet = printed("puzzle --total 17 --seed 5")
+    expect model.triangles(reader.segments(sheet)).size == 17
+    expect reader.captions(sheet) == [
+      "How many triangles?",
+      "Count them at every size and tilt, including those made of smaller regions.",
+      "Seed 5",
+    ]
+
+    squares = printed("puzzle --shape squares -n 11")
+    expect model.squares(reader.segments(squares)).size == 11
+    expect reader.captions(squares)[0] == "How many squares?"
+  })
+}
+
+test "the figure is in the frame that was chosen" with scenarios {
+  frame = each(Frame.all)
+  with_tool(() => {
+    lines = reader.segments(printed("puzzle --frame {frame.name}"))
+    expect frame.sides().all(side => lines.has(side))
+  })
+}
+
+test "a saved sheet is the one that's printed, and another seed's isn't" with scenarios {
+  with_tool(() => {
+    expect run_command("puzzle -s 7 -o sheet.svg") == CommandResult {}
+    expect read_file("sheet.svg") == printed("puzzle -s 7")
+    expect reader.segments(printed("puzzle -s 7")) != reader.segments(printed("puzzle -s 8"))
+  })
+}
+
+test "a missed total is reported, and the nearest figure is still made" with scenarios {
+  with_tool(() => {
+    run = run_command("puzzle --total 0")
+    expect run.exit_code == 1
+    expect run.stderr == "how-many: this figure has 1 triangle, the nearest to 0 that was found\n"
+    expect model.triangles(reader.segments(run.stdout)).size == 1
+  })
+}
+
+test "a wrong option makes no sheet" with scenarios {
+  (arguments, message) = each(
+    ("", "a command is needed"),
+    ("puzzle -n -1", "--total: can't be negative"),
+    ("puzzle --shape circles", "--shape has to be one of triangles, squares"),
+    ("puzzle --shape squares --frame hexagon", "squares need --frame square"),
+  )
+
+  with_tool(() => {
+    expect run_command(arguments)
+      == CommandResult { exit_code: 2, stderr: "how-many: {message} (see --help)\n" }
+  })
+}
+
+test "a sheet that can't be saved is reported" with scenarios {
+  with_tool(() => {
+    message = "how-many: couldn't write the sheet: \"no/sheet.svg\": no such file or folder\n"
+    expect run_command("puzzle -o no/sheet.svg") == CommandResult { exit_code: 3, stderr: message }
+  })
+}

@@ -1,0 +1,30 @@
+// Reads a sheet back, so that tests can judge what's really printed.
+import ./geometry { Segment }
+import ./sketch { line }
+
+// The text that follows each start of a tag, up to the next tag of that name.
+pub fn elements(sheet: Str, tag: Str) -> List<Text> {
+  sheet.split_text("<{tag} ").list()[1..].map(part => copy part)
+}
+
+pub fn attribute(element: Str, name: Str) -> Text {
+  (_, rest) = element.cut_text("{name}=\"")
+  (rest else panic("no {name}")).cut('"').0
+}
+
+pub fn number(element: Str, name: Str) -> Int {
+  attribute(element, name).to_int() else panic("{name} isn't whole")
+}
+
+pub fn segments(sheet: Str) -> List<Segment> {
+  elements(sheet, "line")
+    .map(it => line(number(it, "x1"), number(it, "y1"), number(it, "x2"), number(it, "y2")))
+}
+
+// All the words that a sheet shows.
+pub fn captions(sheet: Str) -> List<Text> {
+  elements(sheet, "text").map(element => {
+    (_, content) = element.cut('>')
+    copy (content else panic("an open tag")).cut('<').0
+  })
+}

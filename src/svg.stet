@@ -1,0 +1,67 @@
+// The parts that both sheets are made of. They use attributes and no style sheet, so that they
+// survive being pasted into a page layout.
+import markup
+import ./figure { Figure }
+import ./geometry
+
+pub const ink = "#1f2933"
+pub const faint_ink = "#66727f"
+
+pub fn document(title: Str, width: Int, height: Int, body: [Html]) -> Text {
+  page: Html = """
+    <svg xmlns="http://www.w3.org/2000/svg" xmlns:xlink="http://www.w3.org/1999/xlink" width="{width}" height="{height}" viewBox="0 0 {width} {height}" font-family="Helvetica, Arial, sans-serif">
+    <title>{title}</title>
+    <rect width="{width}" height="{height}" fill="#ffffff"/>
+    {lines(body)}</svg>
+
+    """
+  page.xml()
+}
+
+// Puts each part on a line of its own.
+pub fn lines(parts: [Html]) -> Html { Html.join(parts.map(part => line_of(part))) }
+
+fn line_of(part: Html) -> Html { "{part}\n" }
+
+pub data Font { size: Int, color: Str = ink, weight: Str = "normal", anchor: Str = "start" }
+
+pub fn text(x: Int, y: Int, font: Font, words: Str) -> Html {
+  """
+    <text x="{x}" y="{y}" font-size="{font.size}" font-weight="{font.weight}" text-anchor="{font.anchor}" fill="{font.color}">{words}</text>
+    """
+}
+
+// Defines the figure once, for `show_figure` to draw any number of times.
+pub fn define_figure(figure: Figure) -> Html {
+  var strokes = List<Html>()
+  for line in figure.segments {
+    strokes.push("""
+      <line x1="{line.start.x}" y1="{line.start.y}" x2="{line.end.x}" y2="{line.end.y}"/>
+      """)
+  }
+
+  """
+    <defs><g id="figure" stroke-linecap="round">
+    {lines(strokes)}</g></defs>
+    """
+}
+
+pub fn show_figure(color: Str, pen_width: Int) -> Html {
+  """
+    <use xlink:href="#figure" stroke="{color}" stroke-width="{pen_width}"/>
+    """
+}
+
+// Draws `content`, which is in the figure's coordinates, so that the frame is `width` wide.
+pub fn place(x: Int, y: Int, width: Int, content: [Html]) -> Html {
+  scale = (F64(width) / F64(geometry.extent)).to_fixed(4).without_trailing_zeros()
+  """
+    <g transform="translate({x} {y}) scale({scale})">{content}</g>
+    """
+}
+
+// The frame's height when it's drawn `width` wide.
+pub fn height_at(figure: Figure, width: Int) -> Int {
+  bottom = figure.segments.map(line => max(line.start.y, line.end.y)).max() else 0
+  (bottom * width).ceil_div(geometry.extent)
+}
