@@ -27,9 +27,18 @@ pub fn Point.is_at(self, other: Point) -> Bool {
   @x * other.scale == other.x * @scale and @y * other.scale == other.y * @scale
 }
 
+// In lowest terms, points that are in the same place are equal.
+pub fn Point.reduced(self) -> Point {
+  common = @x.gcd(@y).gcd(@scale)
+  Point { x: @x / common, y: @y / common, scale: @scale / common }
+}
+
+// For drawing only.
+pub fn Point.floats(self) -> (F64, F64) { (F64(@x) / F64(@scale), F64(@y) / F64(@scale)) }
+
 // Orders points from left to right, and then downward. Along any one line, that's the order in
 // which they come.
-fn Point.is_before(self, other: Point) -> Bool {
+pub fn Point.is_before(self, other: Point) -> Bool {
   (left, right) = (@x * other.scale, other.x * @scale)
   left < right or (left == right and @y * other.scale < other.y * @scale)
 }
