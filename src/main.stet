@@ -2,6 +2,7 @@ import cli
 import io
 import system
 import ./board { Frame }
+import ./key
 import ./question
 import ./search { Request, Total }
 import ./shapes { Kind }
@@ -18,6 +19,7 @@ data Options {
 
 type Sheet =
   | puzzle  // the figure and its question
+  | key     // the total, and a thumbnail of each shape
 
 Options is cli.Cli {
   sheet as "COMMAND",
@@ -49,6 +51,7 @@ fn main() -> u8 {
   puzzle = search.make(options.request())
   picture = match options.sheet {
     :puzzle => question.draw(puzzle, options.seed)
+    :key => key.draw(puzzle, options.seed)
   }
 
   io.save_or_print(options.out?.path(), add => add(picture)) catch e {

@@ -73,3 +73,27 @@ test "a sheet that can't be saved is reported" with scenarios {
     expect run_command("puzzle -o no/sheet.svg") == CommandResult { exit_code: 3, stderr: message }
   })
 }
+
+test "a key is for the same figure as its puzzle" with scenarios {
+  options = each("", "--shape squares -n 14 -s 9", "--frame hexagon -s -3")
+  with_tool(() => {
+    expect reader.segments(printed("key {options}")) == reader.segments(printed("puzzle {options}"))
+  })
+}
+
+test "a key gives the true total when the requested one is missed" with scenarios {
+  with_tool(() => {
+    run = run_command("key --shape squares --total 0")
+    expect run.exit_code == 1
+    expect reader.captions(run.stdout)[1] == "1 square"
+    expect reader.thumbnails(run.stdout).size == 1
+  })
+}
+
+test "a figure with no triangles has a key with no thumbnails" with scenarios {
+  with_tool(() => {
+    sheet = printed("key --frame square --total 0")
+    expect reader.captions(sheet)[1] == "0 triangles"
+    expect reader.thumbnails(sheet).is_empty()
+  })
+}

@@ -114,7 +114,7 @@ pub fn squares(pieces: [Segment]) -> List<List<Dot>> {
   found.keys().sorted()
 }
 
-fn Dot.floats(self) -> (F64, F64) { (F64(@x) / F64(@w), F64(@y) / F64(@w)) }
+pub fn Dot.floats(self) -> (F64, F64) { (F64(@x) / F64(@w), F64(@y) / F64(@w)) }
 
 fn distance(p: (F64, F64), q: (F64, F64)) -> F64 { (p.0 - q.0).hypot(p.1 - q.1) }
 

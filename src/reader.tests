@@ -25,6 +25,16 @@ pub fn segments(sheet: Str) -> List<Segment> {
 pub fn captions(sheet: Str) -> List<Text> {
   elements(sheet, "text").map(element => {
     (_, content) = element.cut('>')
-    copy (content else panic("an open tag")).cut('<').0
+    (content else panic("an open tag")).cut('<').0.replace("&#39;", "'")
   })
 }
+
+// The corners of the shape that a thumbnail shades, in the order that they're joined up.
+pub fn shaded_corners(thumbnail: Str) -> List<(F64, F64)> {
+  attribute(thumbnail, "points").words().map(pair => {
+    [x, y] = pair.split(',').filter_map(part => part.to_float()) else panic("not a point")
+    (x, y)
+  })
+}
+
+pub fn thumbnails(sheet: Str) -> List<Text> { elements(sheet, "g class=\"thumbnail\"><g") }

@@ -2,7 +2,7 @@
 // survive being pasted into a page layout.
 import markup
 import ./figure { Figure }
-import ./geometry
+import ./geometry { Point }
 
 pub const ink = "#1f2933"
 pub const faint_ink = "#66727f"
@@ -64,4 +64,9 @@ pub fn place(x: Int, y: Int, width: Int, content: [Html]) -> Html {
 pub fn height_at(figure: Figure, width: Int) -> Int {
   bottom = figure.segments.map(line => max(line.start.y, line.end.y)).max() else 0
   (bottom * width).ceil_div(geometry.extent)
+}
+
+pub fn coordinates(point: Point) -> Text {
+  (x, y) = point.floats()
+  "{x.to_fixed(2).without_trailing_zeros()},{y.to_fixed(2).without_trailing_zeros()}"
 }

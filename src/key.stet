@@ -1,0 +1,89 @@
+// The sheet that settles arguments: the total, and each shape shaded in a thumbnail of its own.
+import markup
+import ./figure { Figure }
+import ./layout { Cell, Heading, thumbnail_width }
+import ./puzzle { Puzzle }
+import ./shapes { Kind }
+import ./sizes { Measure }
+import ./svg { Font }
+
+const margin = 40
+const figure_width = 312
+const title_left = margin + figure_width + 40
+
+const shade = "#ffb627"
+const edge = "#b93a06"
+
+pub fn draw(puzzle: Puzzle, seed: Int) -> Text {
+  figure = puzzle.figure
+  title = puzzle.kind.counted(puzzle.total())
+  figure_height = svg.height_at(figure, figure_width)
+  middle = margin + figure_height / 2
+  faint = Font { size: 18, color: svg.faint_ink }
+  banner = [
+    svg.define_figure(figure),
+    svg.place(margin, margin, figure_width, [svg.show_figure(svg.ink, 5)]),
+    svg.text(title_left, middle - 64, faint, "How many {puzzle.kind.name}? The key to seed {seed}"),
+    svg.text(title_left, middle + 4, Font { size: 64, weight: "bold" }, title),
+    svg.text(title_left, middle + 48, faint, "Each is shaded below in a thumbnail of its own."),
+    svg.text(title_left, middle + 74, faint, grouping(puzzle.kind)),
+  ]
+
+  top = figure_height + 2 * margin
+  page = layout.arrange(puzzle, svg.height_at(figure, thumbnail_width))
+  headings = page.headings.map(each_heading => heading(puzzle.kind, each_heading))
+  thumbnails = List.filled_by(page.cells.size, at => thumbnail(figure, page.cells[at], at + 1))
+  answers: Html = """
+    <g transform="translate({margin} {top})">
+    {svg.lines(headings + thumbnails)}</g>
+    """
+  svg.document(title, layout.width + 2 * margin, top + page.height + margin / 2, banner + [answers])
+}
+
+table grouping(kind: Kind) -> Str {
+  :triangles => "They're grouped by how many regions they're made of."
+  :squares   => "They're grouped by how much of the frame they cover."
+}
+
+fn label(measure: Measure) -> Text {
+  match measure {
+    :regions(count) => count.with_noun("region")
+    :area(1, 1) => "The whole frame"
+    :area(top, bottom) => "{top}/{bottom} of the frame"
+  }
+}
+
+fn heading(kind: Kind, at: Heading) -> Html {
+  name = svg.text(at.x, at.y + 26, Font { size: 15, weight: "bold" }, label(at.measure))
+  count = svg.text(at.x, at.y + 46, Font { size: 14, color: svg.faint_ink }, kind.counted(at.count))
+  """
+    <g class="heading"><rect x="{at.x}" y="{at.y}" width="{at.width}" height="2" fill="{svg.ink}"/>{name}{count}</g>
+    """
+}
+
+// The shading goes under the figure, so that its regions show. The outline goes on top, so that the
+// shape still stands out in a black and white print.
+fn thumbnail(figure: Figure, cell: Cell, number: Int) -> Html {
+  points = cell.shape.corners(figure).map(corner => svg.coordinates(corner)).join(" ")
+  shading: Html = """
+    <polygon points="{points}" fill="{shade}"/>
+    """
+  outline: Html = """
+    <polygon points="{points}" fill="none" stroke="{edge}" stroke-width="9" stroke-linejoin="round"/>
+    """
+  picture = svg.place(cell.x, cell.y, thumbnail_width, [
+    shading,
+    svg.show_figure(svg.faint_ink, 4),
+    outline,
+  ])
+  baseline = cell.y + svg.height_at(figure, thumbnail_width) + 19
+  caption = svg.text(
+    cell.x + thumbnail_width / 2,
+    baseline,
+    Font { size: 13, anchor: "middle" },
+    "{number}",
+  )
+  """
+    <g class="thumbnail">{picture}{caption}</g>
+    """
+}
