@@ -13,6 +13,11 @@ const attempts = 160
 const symmetric_attempts = 100  // Only the later ones may break the symmetry to get closer.
 const patience = 150  // An attempt ends after this many steps in a row that get no closer.
 
+// How many figures with the right total are compared. With more, seeds tend to give the same few.
+const shortlist = 3
+
+const symmetries: List<Symmetry> = [:mirror, :mirror, :pinwheel, :kaleidoscope]
+
 pub type Total = Int where it >= 0, "can't be negative"
 
 pub data Request { kind: Kind, frame: Frame, total: Total, seed: Int }
@@ -22,23 +27,32 @@ type Draft { marks: List<Mark>, puzzle: Puzzle }
 // Returns a puzzle with the requested total, or else the nearest that was found.
 pub fn make(request: Request) -> Puzzle {
   bare = request.draft([]) else panic("a bare frame is legible")
-  var best = copy bare
-  for attempt in 0..attempts {
-    if request.miss(best) == 0 { break }
-    var rng = random.stream(request.seed, attempt), draft = copy bare
-    divisions = request.frame.divisions()
-    board = Board { frame: request.frame, divisions: divisions[rng.below(divisions.size)] }
-    symmetries: [Symmetry; 4] = [:mirror, :mirror, :pinwheel, :kaleidoscope]
-    request.adjust(edit draft, Pen(board, request.kind, symmetries[rng.below(4)]), edit rng)
-    if attempt >= symmetric_attempts {
-      request.adjust(edit draft, Pen(board, request.kind, :free), edit rng)
-    }
-
-    if request.miss(draft) < request.miss(best) { best = draft }
+  var best = copy bare, hits = 0
+  for number in 0..attempts {
+    if hits == shortlist or (hits > 0 and number >= symmetric_attempts) { break }
+    draft = request.attempt(bare, number)
+    if request.miss(draft) == 0 { hits += 1 }
+    if request.is_better(draft, best) { best = draft }
   }
 
-  request.tidy(edit best)
   best.puzzle
+}
+
+fn Request.attempt(self, take start: Draft, number: Int) -> Draft {
+  var rng = random.stream(@seed, number), draft = start
+  divisions = @frame.divisions()
+  board = Board { frame: @frame, divisions: divisions[rng.below(divisions.size)] }
+  @adjust(edit draft, Pen(board, @kind, symmetries[rng.below(symmetries.size)]), edit rng)
+  if number >= symmetric_attempts { @adjust(edit draft, Pen(board, @kind, :free), edit rng) }
+  @tidy(edit draft)
+  draft
+}
+
+// Of two that are as near to the total, the one with fewer lines hides more shapes in them, and
+// looks cleaner.
+fn Request.is_better(self, draft: Draft, rival: Draft) -> Bool {
+  (@miss(draft), draft.puzzle.figure.segments.size)
+    < (@miss(rival), rival.puzzle.figure.segments.size)
 }
 
 fn Request.miss(self, draft: Draft) -> Int { (draft.puzzle.total() - @total).abs() }

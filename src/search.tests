@@ -12,6 +12,7 @@ fn made(style: Style, total: Total, seed: Int) -> Puzzle {
 }
 
 test "every total up to 60 is reached" {
+  set_time_limit(120s)
   total = each(1..=60)
   expect made(each(Style.all), total, total).total() == total
 }
@@ -36,4 +37,17 @@ test "a total that can't be reached gives the nearest" {
   expect made(:in_triangle, 0, 1).total() == 1
   expect made(:squares, 0, 1).total() == 1
   expect made(:in_hexagon, 0, 1).total() == 0
+}
+
+test "of the figures that were compared, the one with the fewest lines is kept" {
+  request = Request { kind: :triangles, frame: each(Frame.all), total: 24, seed: each(1..=5) }
+  bare = request.draft([]) else panic("it's legible")
+  var line_counts = List<Int>(), number = 0
+  while line_counts.size < 3 {
+    puzzle = request.attempt(bare, number).puzzle
+    if puzzle.total() == 24 { line_counts.push(puzzle.figure.segments.size) }
+    number += 1
+  }
+
+  expect make(request).figure.segments.size == line_counts.min()
 }
