@@ -25,7 +25,7 @@ pub data Request { kind: Kind, frame: Frame, total: Total, seed: Int }
 type Draft { marks: List<Mark>, puzzle: Puzzle }
 
 // Returns a puzzle with the requested total, or else the nearest that was found.
-pub fn make(request: Request) -> Puzzle {
+pub fn make(request: Request) -> Puzzle uses nothing {
   bare = request.draft([]) else panic("a bare frame is legible")
   var best = copy bare, hits = 0
   for number in 0..attempts {

@@ -1,0 +1,20 @@
+#!/bin/sh
+# Runs the built program, $PROGRAM, as README.md does. It starts in an empty folder.
+set -eu
+
+"$PROGRAM" puzzle --total 27 --seed 8 -o puzzle.svg
+"$PROGRAM" key --total 27 --seed 8 -o key.svg
+grep -q '<title>How many triangles?</title>' puzzle.svg
+grep -q '<title>27 triangles</title>' key.svg
+test "$(grep -c 'class="thumbnail"' key.svg)" = 27
+
+# Separate runs draw the same figure.
+grep '^<line' puzzle.svg > puzzle.lines
+grep '^<line' key.svg | cmp - puzzle.lines
+
+# A key may be made weeks after its puzzle was published, or on another machine. If this fails,
+# seeds have changed their figures, and users have to be told.
+test "$(cksum < puzzle.lines)" = "2151552882 296"
+
+"$PROGRAM" key --shape squares --total 40 > squares.svg
+test "$(grep -c 'class="thumbnail"' squares.svg)" = 40
