@@ -20,3 +20,17 @@
 5. Every counted shape is big enough to see.
 6. The same options always give the same figure, so a key matches its puzzle.
 7. If the figure doesn't have the total that I asked for, I'm told.
+
+## Other rules
+- The frame is part of the figure, and counts if it's the shape that's asked for. Squares count at
+  any tilt, and an oblong never does, however near to square it is.
+- A shape's width is measured in its narrowest direction, so a long sliver is too small too. Shapes
+  of the kind that isn't counted may be smaller.
+- A figure is also rejected if a line ends just short of another or just past it, or if two lines
+  meet at less than about 9.5 degrees, since a slight bend could pass for a straight side.
+- Figures are symmetric, unless the search has to give that up to get nearer to the total.
+- The key goes from the smallest size up. Within a group it goes by area, and then as on a page.
+- The puzzle shows its seed, and never its total.
+- Two seeds may give the same figure, most often for a small total. The same seed with another
+  total gives an unrelated one.
+- `--out` replaces a file that's there, all or nothing.
