@@ -15,13 +15,7 @@ pub fn Figure.of(pieces: [Segment]) -> Figure {
   claim every point: Point { is_inked(result.segments, point) == is_inked(pieces, point) }
 
   var figure = Figure { segments: [] }
-  for at, piece in pieces {
-    invariant every point: Point {
-      is_inked(figure.segments, point) == is_inked(pieces[..at], point)
-    }
-
-    figure.draw(piece)
-  }
+  for piece in pieces { figure.draw(piece) }
 
   figure
 }

@@ -121,12 +121,6 @@ pub fn Segment.joins(self, other: Segment) -> Bool {
     }
   } by {
     same_line(self, other, point, other.start.point())
-    keeps_order(point, @end, other.start)
-    keeps_order(point, other.end, @start)
-  }
-
-  proof if @is_parallel_to(other) and @offset(other.start.point()) == 0 {
-    same_line(self, other, other.start.point(), @start.point())
   }
 
   @is_parallel_to(other)

@@ -24,8 +24,6 @@ pub fn groups(puzzle: Puzzle) -> List<Group> {
   spec unsorted = entries
   prove unsorted.map(entry => entry.shape) == ordered
   entries.sort_with((a, b) => a.measure.is_below(b.measure))
-  proof permutation_map(entries, unsorted, entry => entry.shape)
-  proof permutation_transitive(entries.map(entry => entry.shape), ordered, puzzle.answers)
   gather(entries)
 }
 

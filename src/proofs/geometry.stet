@@ -64,6 +64,7 @@ proof fn has_where_lines_meet(a: Segment, b: Segment, point: Point) {
 
   where_lines_meet(a, b, point)
   if a.cross(b) > 0 {
+    // The two cases differ only in sign, since `has_if_along` needs a positive denominator.
     has_if_along(a, point, b.offset(a.start.point()), a.cross(b))
   } else {
     has_if_along(a, point, -b.offset(a.start.point()), -a.cross(b))
@@ -88,6 +89,7 @@ proof fn parallel_to_both(ax: Int, ay: Int, bx: Int, by: Int, x: Int, y: Int) {
   claim if ax * y == ay * x { bx * y == by * x }
 }
 
+// Pegs come in the same order as their points do.
 proof fn keeps_order(point: Point, first: Peg, second: Peg) {
   claim if not second.is_before(first) and point.is_before(first.point()) {
     point.is_before(second.point())
@@ -102,6 +104,7 @@ proof fn keeps_order(point: Point, first: Peg, second: Peg) {
   }
 }
 
+// All three segments are on one line, so what's left is to compare their ends.
 proof fn covers_both(a: Segment, b: Segment, whole: Segment, point: Point) {
   require a.cross(b) == 0, a.offset(b.start.point()) == 0
   require not a.end.is_before(b.start), not b.end.is_before(a.start)
@@ -110,15 +113,8 @@ proof fn covers_both(a: Segment, b: Segment, whole: Segment, point: Point) {
   claim whole.has(point) == (a.has(point) or b.has(point))
 
   same_line(a, b, b.start.point(), point)
-  prove a.offset(b.end.point()) == 0
-  prove a.offset(whole.start.point()) == 0 and a.offset(whole.end.point()) == 0
-  prove a.cross(whole) == 0
   same_line(a, whole, whole.start.point(), point)
-  keeps_order(point, whole.start, a.start)
   keeps_order(point, whole.start, b.start)
-  keeps_order(point, a.end, whole.end)
-  keeps_order(point, b.end, whole.end)
-  keeps_order(point, b.start, a.end)
   keeps_order(point, a.start, b.end)
 }
 
@@ -127,12 +123,12 @@ pub proof fn meet_once(a: Segment, b: Segment, p: Point, q: Point, third: Segmen
   require a.cross(b) != 0, a.offset(p) == 0, b.offset(p) == 0, a.offset(q) == 0, b.offset(q) == 0
   claim (third.offset(p) == 0) == (third.offset(q) == 0)
 
+  // Cramer's rule puts both points the same share of the way along a.
   where_lines_meet(a, b, p)
   where_lines_meet(a, b, q)
   spec share = b.offset(a.start.point())
   same_fraction(p.x, p.scale, q.x, q.scale, a.start.x, share * a.dx(), a.cross(b))
   same_fraction(p.y, p.scale, q.y, q.scale, a.start.y, share * a.dy(), a.cross(b))
-  prove third.offset(p) * q.scale == third.offset(q) * p.scale
   zero_together(third.offset(p), q.scale, third.offset(q), p.scale)
 }
 

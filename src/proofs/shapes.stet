@@ -51,5 +51,4 @@ proof fn meet_at_corner(a: Segment, b: Segment, corner: Point, away: Point) {
   claim a.crossing(b) is not none
 
   if a.cross(b) == 0 { geometry.same_line(a, b, corner, away) }
-  prove not a.is_parallel_to(b)
 }
