@@ -34,6 +34,9 @@ found. 2 means a wrong option, and 3 that the file couldn't be saved.
   test itself (right angles, equal sides) is only tested.
 - The key's layout has one place for each counted shape, and as many places as the total.
 
+These rest on the few lines in src/geometry.stet that say what it means for a point to be on a
+segment. Those are tested against the model below.
+
 ## What's checked on every figure
 No line almost meets a crossing of two others, and every counted shape is wide enough to see. It's
 proved that no figure is drawn without passing both checks, but how they measure is only tested.
