@@ -8,6 +8,6 @@ folder=$(mktemp -d)
 trap 'rm -r "$folder"' EXIT
 cd "$folder"
 
-"$check" triangles square 1000
-"$check" triangles hexagon 1000
-"$check" squares square 1000
+"$check" triangles square 1000 3131335566
+"$check" triangles hexagon 1000 1479979429
+"$check" squares square 1000 3131335566

@@ -51,3 +51,7 @@ test "of the figures that were compared, the one with the fewest lines is kept" 
 
   expect make(request).figure.segments.size == line_counts.min()
 }
+
+// Few searches get as far as these limits, so a new one would change some seeds' figures, and
+// perhaps none of those that test/seeds.sh pins.
+expect (attempts, symmetric_attempts) == (160, 100)
