@@ -1,7 +1,8 @@
 import ./model
+import ./paper { Paper, Picture, Place }
 import ./reader
 import ./search { Request }
-import ./sketch { flag }
+import ./sketch { flag, polygon, square_at }
 import ./board { Frame }
 
 // Corners are printed to two places.
@@ -67,4 +68,71 @@ test "the key says how many there are of each size" {
 test "a square is shaded around its edge, and not as a bow tie" {
   expect reader.shaded_corners(reader.thumbnails(flag_key(:squares))[4])
     == [(720.0, 0.0), (720.0, 720.0), (0.0, 720.0), (0.0, 0.0)]
+}
+
+// The words that are painted across this place on the page.
+fn words_at(sheet: Paper, x: F64, y: F64) -> List<Text> {
+  sheet.parts(:words).filter_map(paint => {
+    box = paint.bounds()
+    if box.left <= x <= box.right and box.top <= y <= box.bottom { paint.words } else { none }
+  })
+}
+
+fn Picture.shaded(self) -> List<Place> { @in_figure(@parts(:shading)[0].places) }
+
+// The shading is under the lines and the outline is over them, and both can be seen.
+fn check_stands_out(picture: Picture, shape: [model.Dot]) {
+  (shading, outline) = (picture.paints[0], picture.paints[picture.paints.size - 1])
+  expect (shading.form, outline.form) == (:shading, :outline)
+  expect picture.paints.size == picture.parts(:line).size + 2
+  expect outline.places == shading.places
+  expect 0.7 <= shading.lightness <= 0.9 and outline.lightness <= 0.6
+
+  width = model.width(shape) * picture.scale()
+  expect width >= 6.0 - 1e-9
+  expect picture.parts(:line)[0].pen < outline.pen <= width / 3.0
+}
+
+// Checks the key as it looks on the page, against the shapes that the model finds.
+fn check_page(puzzle: Puzzle, seed: Int) {
+  lines = puzzle.figure.segments
+  sheet = Paper.of(draw(puzzle, seed))
+  sheet.check_nothing_is_hidden()
+  pictures = sheet.pictures()
+  for picture in pictures { picture.check_shows(lines) }
+  expect pictures[0].paints.all(paint => paint.form is :line)
+
+  thumbnails = pictures[1..]
+  shaded = thumbnails.map(picture => picture.shaded())
+  expected = if puzzle.kind is :squares { model.squares(lines) } else { model.triangles(lines) }
+  expect thumbnails.size == expected.size
+  expect sheet.parts(:words)[1].words == puzzle.kind.counted(thumbnails.size)
+  for shape in expected {
+    expect shaded.count(corners => shades(corners, shape)) == 1
+    for at, corners in shaded {
+      if shades(corners, shape) { check_stands_out(thumbnails[at], shape) }
+    }
+  }
+
+  for at, picture in thumbnails {
+    box = picture.bounds()
+    expect words_at(sheet, (box.left + box.right) / 2.0, box.bottom + 15.0) == ["{at + 1}"]
+  }
+}
+
+fn each_puzzle(total: Int, seed: Int) -> Puzzle {
+  frame = each(Frame.all)
+  kind: Kind = if frame is :square { each(Kind.all) } else { :triangles }
+  search.make(Request { kind, frame, total, seed })
+}
+
+test "the page shows each shape in a numbered thumbnail, with none hidden or cut off" {
+  (total, seed) = each((0, 1), (6, 2), (7, Int.min_value()), (31, 3), (64, 4))
+  check_page(each_puzzle(total, seed), seed)
+}
+
+test "the smallest shapes that are allowed can be seen in their thumbnails" {
+  sliver = polygon([(200, 400), (500, 400), (350, 430)])
+  figure = Figure.of(square_at(0, 0, 720) + square_at(100, 100, 30) + sliver)
+  check_page(Puzzle.of(figure, each(Kind.all)) else panic("it's legible"), 1)
 }
