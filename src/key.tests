@@ -1,3 +1,4 @@
+import ./geometry { Segment }
 import ./model
 import ./paper { Paper, Picture, Place }
 import ./reader
@@ -135,4 +136,56 @@ test "the smallest shapes that are allowed can be seen in their thumbnails" {
   sliver = polygon([(200, 400), (500, 400), (350, 430)])
   figure = Figure.of(square_at(0, 0, 720) + square_at(100, 100, 30) + sliver)
   check_page(Puzzle.of(figure, each(Kind.all)) else panic("it's legible"), 1)
+}
+
+fn area(corners: [Place]) -> F64 {
+  var twice = 0.0
+  for at, (x, y) in corners {
+    (next_x, next_y) = corners[(at + 1) % corners.size]
+    twice += x * next_y - next_x * y
+  }
+
+  twice.abs() / 2.0
+}
+
+fn is_true_of(
+  label: Str,
+  lines: [Segment],
+  thumbnail: Picture,
+  triangles: [List<model.Dot>],
+) -> Bool {
+  corners = thumbnail.shaded()
+  if triangles.first_where(shape => shades(corners, shape)) is some(shape) {
+    return label == model.regions(lines, shape).with_noun("region")
+  }
+
+  fraction = if label == "The whole frame" { "1/1" } else { label.trim_suffix(" of the frame") }
+  [top, bottom] = fraction.split('/').filter_map(part => part.to_float()) else return false
+  corners.size == 4 and (area(corners) / (720.0 * 720.0) - top / bottom).abs() < 1e-6
+}
+
+test "each thumbnail is under a heading that gives its size, and how many have that size" {
+  puzzle = each_puzzle(each(9, 45), each(1, 2))
+  lines = puzzle.figure.segments
+  triangles = model.triangles(lines)
+  sheet = Paper.of(draw(puzzle, 1))
+
+  // A heading is two lines of words below a rule. A thumbnail goes with the nearest rule above it.
+  rules = sheet.parts(:block).map(paint => paint.bounds())
+  labels = rules.map(rule => words_at(sheet, rule.left, rule.top + 22.0).join(""))
+  var counts = Map<Text, Int>()
+  for thumbnail in sheet.pictures()[1..] {
+    box = thumbnail.bounds()
+    middle = (box.left + box.right) / 2.0
+    at = rules.find_max_by(
+      rule => (rule.top < box.top and rule.left < middle < rule.right, rule.top)
+    ) else panic("there's no heading")
+    expect is_true_of(labels[at], lines, thumbnail, triangles)
+    counts.increment(labels[at])
+  }
+
+  expect counts.keys() == labels
+  for at, rule in rules {
+    expect words_at(sheet, rule.left, rule.top + 42.0) == [puzzle.kind.counted(counts[labels[at]])]
+  }
 }

@@ -158,3 +158,31 @@ pub fn slightest_slope(pieces: [Segment]) -> F64 {
 
   slightest
 }
+
+// Which way you turn in going from p by q to r, or 0 if they're in line.
+fn turn(p: Dot, q: Dot, r: Dot) -> Int {
+  (u, v) = (step(p, q), step(p, r))
+  if are_in_line(p, q, r) { 0 } else if u.0 * v.1 > u.1 * v.0 { 1 } else { -1 }
+}
+
+// The number of regions in a triangle, by Euler's formula: edges - dots + connected parts.
+pub fn regions(pieces: [Segment], corners: [Dot]) -> Int {
+  (p, q, r) = (corners[0], corners[1], corners[2])
+  outward = -turn(p, q, r)
+  inside =
+    dots(pieces).filter(at => not [turn(p, q, at), turn(q, r, at), turn(r, p, at)].has(outward))
+
+  var edges = Set<(Dot, Dot)>(), part_of = Map.of(inside, at => (at, at))
+  for piece in pieces {
+    along = inside.filter(at => is_on(piece, at)).sorted_by(at => at.floats())
+    for next in 1..along.size {
+      edges.add((along[next - 1], along[next]))
+      (kept, merged) = (part_of[along[next - 1]], part_of[along[next]])
+      for at in inside {
+        if part_of[at] == merged { part_of[at] = kept }
+      }
+    }
+  }
+
+  edges.size - inside.size + Set.of(part_of.values()).size
+}
