@@ -1,5 +1,7 @@
 // Exact plane geometry. Segments end on whole coordinates and cross at fractions, so nothing that
 // decides a count is ever rounded. As in SVG, y grows downward.
+import ./vector { zero_together }
+
 part proofs/geometry
 
 // The width of every frame, and the largest coordinate.

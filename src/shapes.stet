@@ -2,8 +2,12 @@
 // no difference how many smaller regions it's cut into.
 import ./figure { Figure }
 import ./geometry { Point, Segment }
+import ./ruler { direction, enlarged, form_square, place }
+import ./vector {
+  Vector, both_parallel, has_length, not_both_ways, parallel, perpendicular, splits_lengths,
+}
 
-part proofs/shapes
+part proofs/shapes, proofs/squares
 
 pub table Kind | singular: Str {
   triangles    | "triangle"
@@ -115,14 +119,16 @@ fn are_equally_apart(a: Segment, b: Segment, c: Segment, d: Segment) -> Bool {
   width != 0 and width * width * c.length_squared() == height * height * a.length_squared()
 }
 
+// Whether a and b are opposite sides of a square, and c and d are the other two.
+spec fn make_square(a: Segment, b: Segment, c: Segment, d: Segment) -> Bool {
+  a.is_parallel_to(b) and is_rung(a, b, c) and is_rung(a, b, d) and are_equally_apart(a, b, c, d)
+}
+
 spec fn is_square(lines: [Segment], shape: Shape) -> Bool {
   shape is :square(a, b, c, d)
     and a < b < lines.size
     and a < c < d < lines.size
-    and lines[a].is_parallel_to(lines[b])
-    and is_rung(lines[a], lines[b], lines[c])
-    and is_rung(lines[a], lines[b], lines[d])
-    and are_equally_apart(lines[a], lines[b], lines[c], lines[d])
+    and make_square(lines[a], lines[b], lines[c], lines[d])
 }
 
 // Finds the squares at every tilt.

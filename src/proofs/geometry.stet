@@ -147,8 +147,3 @@ proof fn same_fraction(
     (n - base * n_scale) * whole == step * n_scale
   claim m * n_scale == n * m_scale
 }
-
-proof fn zero_together(m: Int, m_factor: Int, n: Int, n_factor: Int) {
-  require m_factor > 0, n_factor > 0, m * m_factor == n * n_factor
-  claim (m == 0) == (n == 0)
-}

@@ -1,0 +1,32 @@
+// What a reader with a ruler would say of some points and segments. Claims are stated in these
+// terms, which use only the fields of geometry's types, and none of its formulas.
+import ./geometry { Peg, Point, Segment }
+import ./vector { Vector }
+
+pub spec fn place(peg: Peg) -> Vector { Vector { x: peg.x, y: peg.y } }
+pub spec fn direction(line: Segment) -> Vector { place(line.end).minus(place(line.start)) }
+
+// Where the point is when the figure is enlarged by `point.scale * factor`. Points are compared
+// after enlarging by the product of all their scales, which leaves no fractions.
+pub spec fn enlarged(point: Point, factor: Int) -> Vector {
+  Vector { x: point.x * factor, y: point.y * factor }
+}
+
+// Whether these are the corners of a square, in order around it either way.
+pub spec fn form_square(p: Point, q: Point, r: Point, s: Point) -> Bool {
+  is_square(
+    enlarged(p, q.scale * r.scale * s.scale),
+    enlarged(q, p.scale * r.scale * s.scale),
+    enlarged(r, p.scale * q.scale * s.scale),
+    enlarged(s, p.scale * q.scale * r.scale),
+  )
+}
+
+// A square is a parallelogram with two equal sides at a right angle.
+pub spec fn is_square(p: Vector, q: Vector, r: Vector, s: Vector) -> Bool {
+  (first, last) = (q.minus(p), s.minus(p))
+  not first.is_zero()
+    and r.minus(s) == first
+    and first.dot(last) == 0
+    and first.length_squared() == last.length_squared()
+}
