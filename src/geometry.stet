@@ -1,8 +1,9 @@
 // Exact plane geometry. Segments end on whole coordinates and cross at fractions, so nothing that
 // decides a count is ever rounded. As in SVG, y grows downward.
-import ./vector { zero_together }
+import ./ruler { Share, comes_within, direction, enlarged, is_near, lies_on, place, step_from }
+import ./vector { Vector, has_length, not_both_ways, zero_together }
 
-part proofs/geometry
+part proofs/geometry, proofs/distances
 
 // The width of every frame, and the largest coordinate.
 pub const extent = 720
@@ -155,8 +156,13 @@ pub fn Segment.is_line_within(self, distance: Coordinate, point: Point) -> Bool 
 
 // Whether the point is less than `distance` from some point of this segment.
 pub fn Segment.is_within(self, distance: Coordinate, point: Point) -> Bool {
+  claim result == comes_within(self, distance, point)
+
+  proof nearest_point_decides(self, distance, point)
   if not @is_line_within(distance, point) { return false }
   along = @dx() * (point.x - @start.x * point.scale) + @dy() * (point.y - @start.y * point.scale)
+  prove along == foot(self, point).part
+  prove @length_squared() * point.scale == foot(self, point).whole
   if along < 0 { return @start.is_within(distance, point) }
   if along > @length_squared() * point.scale { return @end.is_within(distance, point) }
   true

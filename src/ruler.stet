@@ -12,6 +12,33 @@ pub spec fn enlarged(point: Point, factor: Int) -> Vector {
   Vector { x: point.x * factor, y: point.y * factor }
 }
 
+// How far a place is along a segment, from 0 at its start to 1 at its end.
+pub spec data Share { part: Int, whole: Int }
+
+pub spec fn Share.is_proper(self) -> Bool { @whole > 0 and 0 <= @part <= @whole }
+
+// The step from that place to the point, enlarged by `share.whole * point.scale`.
+pub spec fn step_from(line: Segment, share: Share, point: Point) -> Vector {
+  spot = place(line.start).times(share.whole).plus(direction(line).times(share.part))
+  enlarged(point, share.whole).minus(spot.times(point.scale))
+}
+
+pub spec fn lies_on(line: Segment, point: Point) -> Bool {
+  any share: Share {
+    share.is_proper() and step_from(line, share, point).is_zero()
+  }
+}
+
+pub spec fn is_near(line: Segment, share: Share, distance: Int, point: Point) -> Bool {
+  step_from(line, share, point).is_shorter_than(distance * point.scale * share.whole)
+}
+
+// Whether some place on the segment is less than `distance` from the point.
+pub spec fn comes_within(line: Segment, distance: Int, point: Point) -> Bool {
+  opaque
+  any share: Share { share.is_proper() and is_near(line, share, distance, point) }
+}
+
 // Whether these are the corners of a square, in order around it either way.
 pub spec fn form_square(p: Point, q: Point, r: Point, s: Point) -> Bool {
   is_square(

@@ -3,6 +3,10 @@
 
 pub spec data Vector { x: Int, y: Int }
 
+pub spec fn Vector.plus(self, other: Vector) -> Vector {
+  Vector { x: @x + other.x, y: @y + other.y }
+}
+
 pub spec fn Vector.minus(self, other: Vector) -> Vector {
   Vector { x: @x - other.x, y: @y - other.y }
 }
@@ -12,6 +16,11 @@ pub spec fn Vector.dot(self, other: Vector) -> Int { @x * other.x + @y * other.y
 pub spec fn Vector.cross(self, other: Vector) -> Int { @x * other.y - @y * other.x }
 pub spec fn Vector.length_squared(self) -> Int { @x * @x + @y * @y }
 pub spec fn Vector.is_zero(self) -> Bool { @x == 0 and @y == 0 }
+
+pub spec fn Vector.is_shorter_than(self, length: Int) -> Bool {
+  opaque
+  @length_squared() < length * length
+}
 
 pub proof fn has_length(u: Vector) {
   claim u.length_squared() >= 0
@@ -55,6 +64,72 @@ pub proof fn perpendicular(u: Vector, v: Vector, other: Vector) {
 pub proof fn not_both_ways(u: Vector, v: Vector) {
   require not u.is_zero()
   claim (u.cross(v) == 0 and u.dot(v) == 0) == v.is_zero()
+}
+
+// A step that gets `offset * zoom / |line|` across a line is at least that long, and just that long
+// if it's at a right angle to the line.
+pub proof fn straight_across(line: Vector, step: Vector, offset: Int, reach: Int, zoom: Int) {
+  require not line.is_zero(), zoom > 0, line.cross(step) == offset * zoom
+
+  spec is_in_reach = offset * offset < reach * reach * line.length_squared()
+  claim if step.is_shorter_than(reach * zoom) { is_in_reach }
+  claim if is_in_reach and line.dot(step) == 0 { step.is_shorter_than(reach * zoom) }
+
+  has_length(line)
+  splits_lengths(line, step)
+  compare_squares(
+    line.cross(step),
+    line.dot(step),
+    line.length_squared(),
+    step.length_squared(),
+    offset,
+    reach,
+    zoom,
+  )
+}
+
+proof fn compare_squares(
+  across: Int,
+  along: Int,
+  line: Int,
+  step: Int,
+  offset: Int,
+  reach: Int,
+  zoom: Int,
+) {
+  require line > 0,
+    zoom > 0,
+    across == offset * zoom,
+    across * across + along * along == line * step
+  claim if step < (reach * zoom) * (reach * zoom) { offset * offset < reach * reach * line }
+  claim if offset * offset < reach * reach * line and along == 0 {
+    step < (reach * zoom) * (reach * zoom)
+  }
+
+  prove zoom * zoom > 0 and along * along >= 0
+  prove across * across == offset * offset * zoom * zoom
+
+  scaling_keeps_order(step, (reach * zoom) * (reach * zoom), line)
+  scaling_keeps_order(offset * offset, reach * reach * line, zoom * zoom)
+}
+
+// Going any way that leads away from a target leaves it no nearer.
+pub proof fn moves_away(
+  target: Vector,
+  way: Vector,
+  amount: Int,
+  zoom: Int,
+  reach: Int,
+  left: Vector,
+) {
+  require way.dot(target) < 0, amount >= 0, zoom > 0
+  require left == target.times(zoom).minus(way.times(amount)), left.is_shorter_than(reach * zoom)
+  claim target.length_squared() < reach * reach
+
+  has_length(way.times(amount))
+  mul_nonnegative(-way.dot(target), amount * zoom)
+  prove left.length_squared() >= target.length_squared() * zoom * zoom
+  scaling_keeps_order(target.length_squared(), reach * reach, zoom * zoom)
 }
 
 // Gives the products of v and w from how far each goes along u and across it.
