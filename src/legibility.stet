@@ -1,7 +1,11 @@
 // Decides whether a reader can trust their eyes. A figure that passes looks like what it is.
 import ./figure { Figure }
 import ./geometry { Point, Segment, extent }
+import ./ruler { are_nearly_parallel, comes_within, direction }
 import ./shapes { Shape }
+import ./vector
+
+part proofs/legibility
 
 // The least distance by which a line may miss a crossing or the end of another line.
 const min_gap = extent / 40
@@ -13,40 +17,55 @@ const min_width = extent / 24
 // bend could pass for a straight line, and a slighter crossing is a smear.
 const max_run = 6
 
+// The spec functions spell out the limits that NOTES.md gives, so that a slip in one of the
+// constants above can't move the rule with it.
+
+// Whether all lines either meet exactly, at an angle that shows, or plainly miss.
+pub spec fn has_no_near_miss(lines: [Segment]) -> Bool {
+  every j in 0..lines.size {
+    ends_plainly(lines, lines[j]) and every i in 0..j { cross_plainly(lines, lines[j], lines[i]) }
+  }
+}
+
+spec fn ends_plainly(lines: [Segment], line: Segment) -> Bool {
+  none_almost_meets(lines, line.start.point()) and none_almost_meets(lines, line.end.point())
+}
+
+spec fn cross_plainly(lines: [Segment], a: Segment, b: Segment) -> Bool {
+  corner = a.crossing(b) else return true
+  none_almost_meets(lines, corner) and not are_nearly_parallel(a, b, 6)
+}
+
+spec fn none_almost_meets(lines: [Segment], point: Point) -> Bool {
+  every line in lines { line.has(point) or not comes_within(line, 18, point) }
+}
+
 fn almost_touches(line: Segment, point: Point) -> Bool {
   line.is_within(min_gap, point) and not line.has(point)
 }
 
-fn is_shallow(a: Segment, b: Segment) -> Bool { a.cross(b).abs() * max_run < a.dot(b).abs() }
+fn is_shallow(a: Segment, b: Segment) -> Bool {
+  claim result == are_nearly_parallel(a, b, 6)
+
+  proof slope_gives_angle(a, b)
+  a.cross(b).abs() * max_run < a.dot(b).abs()
+}
 
 // Whether every line either passes through the point or keeps well away from it.
 fn is_clear_at(lines: [Segment], point: Point) -> Bool {
+  claim result == none_almost_meets(lines, point)
+
   lines.all(line => not almost_touches(line, point))
-}
-
-// Whether each crossing of two lines is either on a third line, or `min_gap` or more away from it.
-pub spec fn has_no_near_miss(lines: [Segment]) -> Bool {
-  every j in 0..lines.size {
-    every i in 0..j { none_almost_meets(lines, lines[j], lines[i]) }
-  }
-}
-
-spec fn none_almost_meets(lines: [Segment], a: Segment, b: Segment) -> Bool {
-  if a.crossing(b) is some(corner) {
-    every third in lines { third.has(corner) or not third.is_within(min_gap, corner) }
-  } else {
-    true
-  }
 }
 
 // Whether all lines either meet exactly or plainly miss.
 pub fn is_clear(figure: Figure) -> Bool {
-  claim if result { has_no_near_miss(figure.segments) }
+  claim result == has_no_near_miss(figure.segments)
 
   lines = figure.segments
   for at, a in lines {
     invariant every j in 0..at {
-      every i in 0..j { none_almost_meets(lines, lines[j], lines[i]) }
+      ends_plainly(lines, lines[j]) and every i in 0..j { cross_plainly(lines, lines[j], lines[i]) }
     }
 
     if not is_clear_at(lines, a.start.point()) or not is_clear_at(lines, a.end.point()) {
@@ -54,7 +73,7 @@ pub fn is_clear(figure: Figure) -> Bool {
     }
 
     for before in 0..at {
-      invariant every i in 0..before { none_almost_meets(lines, a, lines[i]) }
+      invariant every i in 0..before { cross_plainly(lines, a, lines[i]) }
 
       b = lines[before]
       corner = a.crossing(b) else continue

@@ -39,6 +39,13 @@ pub spec fn comes_within(line: Segment, distance: Int, point: Point) -> Bool {
   any share: Share { share.is_proper() and is_near(line, share, distance, point) }
 }
 
+// Whether their lines part by less than 1 in `run`. It compares the squares of the angles' cosines.
+pub spec fn are_nearly_parallel(a: Segment, b: Segment, run: Int) -> Bool {
+  opaque
+  (u, v) = (direction(a), direction(b))
+  u.dot(v) * u.dot(v) * (run * run + 1) > u.length_squared() * v.length_squared() * (run * run)
+}
+
 // Whether these are the corners of a square, in order around it either way.
 pub spec fn form_square(p: Point, q: Point, r: Point, s: Point) -> Bool {
   is_square(

@@ -1,0 +1,13 @@
+// Shows that the tests in legibility.stet accept just what a ruler would.
+part of legibility
+
+proof fn slope_gives_angle(a: Segment, b: Segment) {
+  claim (a.cross(b).abs() * 6 < a.dot(b).abs()) == are_nearly_parallel(a, b, 6)
+
+  spec u = direction(a)
+  spec v = direction(b)
+  vector.splits_lengths(u, v)
+  squaring_keeps_order(u.cross(v) * 6, u.dot(v))
+}
+
+proof fn squaring_keeps_order(m: Int, n: Int) { claim (m.abs() < n.abs()) == (m * m < n * n) }
