@@ -11,6 +11,11 @@ pub spec fn is_inked(segments: [Segment], point: Point) -> Bool {
   any segment in segments { segment.has(point) }
 }
 
+// Whether a single segment runs through both points.
+pub spec fn are_linked(segments: [Segment], p: Point, q: Point) -> Bool {
+  any segment in segments { segment.has(p) and segment.has(q) }
+}
+
 pub fn Figure.of(pieces: [Segment]) -> Figure {
   claim every point: Point { is_inked(result.segments, point) == is_inked(pieces, point) }
 

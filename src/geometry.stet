@@ -1,6 +1,8 @@
 // Exact plane geometry. Segments end on whole coordinates and cross at fractions, so nothing that
 // decides a count is ever rounded. As in SVG, y grows downward.
-import ./ruler { Share, comes_within, direction, enlarged, is_near, lies_on, place, step_from }
+import ./ruler {
+  Share, comes_within, direction, enlarged, form_triangle, is_near, lies_on, place, step_from,
+}
 import ./vector { Vector, has_length, not_both_ways, zero_together }
 
 part proofs/geometry, proofs/distances

@@ -3,6 +3,8 @@
 import ./geometry { Peg, Point, Segment }
 import ./vector { Vector }
 
+part proofs/ruler
+
 pub spec fn place(peg: Peg) -> Vector { Vector { x: peg.x, y: peg.y } }
 pub spec fn direction(line: Segment) -> Vector { place(line.end).minus(place(line.start)) }
 
@@ -46,6 +48,20 @@ pub spec fn are_nearly_parallel(a: Segment, b: Segment, run: Int) -> Bool {
   u.dot(v) * u.dot(v) * (run * run + 1) > u.length_squared() * v.length_squared() * (run * run)
 }
 
+pub spec fn form_triangle(p: Point, q: Point, r: Point) -> Bool {
+  is_triangle(
+    enlarged(p, q.scale * r.scale),
+    enlarged(q, p.scale * r.scale),
+    enlarged(r, p.scale * q.scale),
+  )
+}
+
+// A triangle has some area.
+pub spec fn is_triangle(p: Vector, q: Vector, r: Vector) -> Bool {
+  opaque
+  q.minus(p).cross(r.minus(p)) != 0
+}
+
 // Whether these are the corners of a square, in order around it either way.
 pub spec fn form_square(p: Point, q: Point, r: Point, s: Point) -> Bool {
   is_square(
@@ -58,6 +74,7 @@ pub spec fn form_square(p: Point, q: Point, r: Point, s: Point) -> Bool {
 
 // A square is a parallelogram with two equal sides at a right angle.
 pub spec fn is_square(p: Vector, q: Vector, r: Vector, s: Vector) -> Bool {
+  opaque
   (first, last) = (q.minus(p), s.minus(p))
   not first.is_zero()
     and r.minus(s) == first

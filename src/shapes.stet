@@ -1,13 +1,13 @@
 // Finds the shapes in a figure. A shape is known by the segments that its sides lie on, so it makes
 // no difference how many smaller regions it's cut into.
-import ./figure { Figure }
-import ./geometry { Point, Segment }
-import ./ruler { direction, enlarged, form_square, place }
+import ./figure { Figure, are_linked }
+import ./geometry { Point, Segment, is_on, runs_along, stays_on }
+import ./ruler { direction, enlarged, form_square, form_triangle, place }
 import ./vector {
   Vector, both_parallel, has_length, not_both_ways, parallel, perpendicular, splits_lengths,
 }
 
-part proofs/shapes, proofs/squares
+part proofs/shapes, proofs/squares, proofs/counting
 
 pub table Kind | singular: Str {
   triangles    | "triangle"
@@ -115,12 +115,17 @@ fn is_rung(rail: Segment, other_rail: Segment, rung: Segment) -> Bool {
 
 // Whether the parallel segments a and b are just as far apart as c and d.
 fn are_equally_apart(a: Segment, b: Segment, c: Segment, d: Segment) -> Bool {
+  claim never panics
+
   (width, height) = (a.offset(b.start.point()), c.offset(d.start.point()))
+  proof product_fits(width, width * width, c.length_squared())
+  proof product_fits(height, height * height, a.length_squared())
   width != 0 and width * width * c.length_squared() == height * height * a.length_squared()
 }
 
 // Whether a and b are opposite sides of a square, and c and d are the other two.
 spec fn make_square(a: Segment, b: Segment, c: Segment, d: Segment) -> Bool {
+  opaque
   a.is_parallel_to(b) and is_rung(a, b, c) and is_rung(a, b, d) and are_equally_apart(a, b, c, d)
 }
 

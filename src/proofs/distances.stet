@@ -138,3 +138,58 @@ proof fn comes_near_at(line: Segment, share: Share, distance: Int, point: Point)
   require share.is_proper(), is_near(line, share, distance, point)
   claim comes_within(line, distance, point)
 }
+
+// Whether the spot is on the segment's line, when the figure is enlarged by `zoom`.
+pub spec fn is_on(line: Segment, spot: Vector, zoom: Int) -> Bool {
+  direction(line).cross(spot.minus(place(line.start).times(zoom))) == 0
+}
+
+pub proof fn stays_on(line: Segment, point: Point, factor: Int, zoom: Int) {
+  require factor > 0, zoom == point.scale * factor
+  claim is_on(line, enlarged(point, factor), zoom) == (line.offset(point) == 0)
+
+  spec across = direction(line).cross(enlarged(point, factor).minus(place(line.start).times(zoom)))
+  zero_together(across, 1, line.offset(point), factor)
+}
+
+pub proof fn runs_along(line: Segment, p: Vector, q: Vector, zoom: Int) {
+  require is_on(line, p, zoom), is_on(line, q, zoom)
+  claim direction(line).cross(q.minus(p)) == 0
+}
+
+pub proof fn two_points_fix_a_line(a: Segment, b: Segment, p: Point, q: Point) {
+  require a.has(p), a.has(q), b.has(p), b.has(q), not p.is_at(q)
+  claim a.is_parallel_to(b) and b.is_parallel_to(a)
+
+  spec step = enlarged(q, p.scale).minus(enlarged(p, q.scale))
+  prove direction(a).cross(step) == a.offset(q) * p.scale - a.offset(p) * q.scale
+  prove direction(b).cross(step) == b.offset(q) * p.scale - b.offset(p) * q.scale
+  vector.both_parallel(direction(a), direction(b), step)
+}
+
+pub proof fn off_the_line(line: Segment, p: Point, q: Point, r: Point) {
+  require line.offset(p) == 0, line.offset(q) == 0
+  claim form_triangle(p, q, r) == (not p.is_at(q) and line.offset(r) != 0)
+
+  spec zoom = p.scale * q.scale * r.scale
+  stays_on(line, p, q.scale * r.scale, zoom)
+  stays_on(line, q, p.scale * r.scale, zoom)
+  stays_on(line, r, p.scale * q.scale, zoom)
+  ruler.stay_apart(p, q, r.scale)
+  has_area(
+    line,
+    enlarged(p, q.scale * r.scale),
+    enlarged(q, p.scale * r.scale),
+    enlarged(r, p.scale * q.scale),
+    zoom,
+  )
+}
+
+proof fn has_area(line: Segment, p: Vector, q: Vector, r: Vector, zoom: Int) {
+  require is_on(line, p, zoom), is_on(line, q, zoom)
+  claim ruler.is_triangle(p, q, r) == (p != q and not is_on(line, r, zoom))
+
+  runs_along(line, p, q, zoom)
+  prove is_on(line, r, zoom) == (direction(line).cross(r.minus(p)) == 0)
+  if p != q { vector.parallel(direction(line), q.minus(p), r.minus(p)) }
+}

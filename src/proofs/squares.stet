@@ -34,10 +34,14 @@ pub proof fn square_test_is_right(
   claim make_square(a, b, c, d) == form_square(p, q, r, s)
 
   spec zoom = p.scale * q.scale * r.scale * s.scale
-  stays_on(a, c, p, q.scale * r.scale * s.scale, zoom)
-  stays_on(b, c, q, p.scale * r.scale * s.scale, zoom)
-  stays_on(b, d, r, p.scale * q.scale * s.scale, zoom)
-  stays_on(a, d, s, p.scale * q.scale * r.scale, zoom)
+  stays_on(a, p, q.scale * r.scale * s.scale, zoom)
+  stays_on(c, p, q.scale * r.scale * s.scale, zoom)
+  stays_on(b, q, p.scale * r.scale * s.scale, zoom)
+  stays_on(c, q, p.scale * r.scale * s.scale, zoom)
+  stays_on(b, r, p.scale * q.scale * s.scale, zoom)
+  stays_on(d, r, p.scale * q.scale * s.scale, zoom)
+  stays_on(a, s, p.scale * q.scale * r.scale, zoom)
+  stays_on(d, s, p.scale * q.scale * r.scale, zoom)
 
   spec big_p = enlarged(p, q.scale * r.scale * s.scale)
   spec big_q = enlarged(q, p.scale * r.scale * s.scale)
@@ -58,18 +62,8 @@ pub proof fn square_test_is_right(
   }
 }
 
-// Whether the spot is on the segment's line, when the figure is enlarged by `zoom`.
-spec fn is_on(line: Segment, spot: Vector, zoom: Int) -> Bool {
-  direction(line).cross(spot.minus(place(line.start).times(zoom))) == 0
-}
-
 spec fn are_at_right_angles(a: Segment, b: Segment, c: Segment, d: Segment) -> Bool {
   a.cross(b) == 0 and a.dot(c) == 0 and a.dot(d) == 0
-}
-
-proof fn stays_on(a: Segment, b: Segment, corner: Point, factor: Int, zoom: Int) {
-  require a.offset(corner) == 0, b.offset(corner) == 0, zoom == corner.scale * factor
-  claim is_on(a, enlarged(corner, factor), zoom) and is_on(b, enlarged(corner, factor), zoom)
 }
 
 proof fn rung_meets(rail: Segment, rung: Segment, corner: Point) {
@@ -77,11 +71,6 @@ proof fn rung_meets(rail: Segment, rung: Segment, corner: Point) {
   claim if rail.dot(rung) == 0 { meet(rail, rung) }
 
   if rail.dot(rung) == 0 { not_both_ways(direction(rail), direction(rung)) }
-}
-
-proof fn runs_along(line: Segment, p: Vector, q: Vector, zoom: Int) {
-  require is_on(line, p, zoom), is_on(line, q, zoom)
-  claim direction(line).cross(q.minus(p)) == 0
 }
 
 proof fn square_has_right_angles(
@@ -220,4 +209,9 @@ proof fn compare_gaps(
   prove zoomed > 0 and rail * rung > 0
   scaling_keeps_order(width * width * rung, height * height * rail, zoomed)
   scaling_keeps_order(across, down, rail * rung)
+}
+
+proof fn product_fits(offset: Int, squared: Int, length_squared: Int) {
+  require offset.abs() <= 1 << 20, squared == offset * offset, length_squared.abs() <= 1 << 20
+  claim (squared * length_squared).abs() <= 1 << 60
 }
