@@ -158,7 +158,7 @@ pub proof fn runs_along(line: Segment, p: Vector, q: Vector, zoom: Int) {
 }
 
 pub proof fn two_points_fix_a_line(a: Segment, b: Segment, p: Point, q: Point) {
-  require a.has(p), a.has(q), b.has(p), b.has(q), not p.is_at(q)
+  require a.offset(p) == 0, a.offset(q) == 0, b.offset(p) == 0, b.offset(q) == 0, not p.is_at(q)
   claim a.is_parallel_to(b) and b.is_parallel_to(a)
 
   spec step = enlarged(q, p.scale).minus(enlarged(p, q.scale))
