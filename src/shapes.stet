@@ -49,12 +49,48 @@ pub fn Shape.sides(self, figure: Figure) -> List<Segment> {
   }
 }
 
+// Whether the corners form a shape of this kind, and each is where a side meets the next.
+pub spec fn is_outline(kind: Kind, sides: [Segment], corners: [Point]) -> Bool {
+  match kind {
+    :triangles => sides is [a, b, c]
+      and corners is [p, q, r]
+      and form_triangle(p, q, r)
+      and are_corners(a, b, c, p, q, r)
+    :squares => sides is [a, c, b, d]
+      and corners is [p, q, r, s]
+      and form_square(p, q, r, s)
+      and meet_at(a, b, c, d, p, q, r, s)
+  }
+}
+
 // Returns the corners in order around the shape.
 pub fn Shape.corners(self, figure: Figure) -> List<Point> {
+  claim if is_in(figure, :triangles, self) { is_outline(:triangles, @sides(figure), result) }
+  claim if is_in(figure, :squares, self) { is_outline(:squares, @sides(figure), result) }
+
   sides = @sides(figure)
-  List.filled_by(sides.size, at => {
+  corners = List.filled_by(sides.size, at => {
     sides[at].crossing(sides[(at + 1) % sides.size]) else panic("a shape's sides cross")
   })
+
+  prove if is_in(figure, :triangles, self) { is_outline(:triangles, sides, corners) } by {
+    crossings_form_triangle(sides[0], sides[1], sides[2], corners[0], corners[1], corners[2])
+  }
+
+  prove if is_in(figure, :squares, self) { is_outline(:squares, sides, corners) } by {
+    square_test_is_right(
+      sides[0],
+      sides[2],
+      sides[1],
+      sides[3],
+      corners[0],
+      corners[1],
+      corners[2],
+      corners[3],
+    )
+  }
+
+  corners
 }
 
 fn meet(a: Segment, b: Segment) -> Bool { a.crossing(b) is not none }

@@ -167,6 +167,14 @@ pub proof fn two_points_fix_a_line(a: Segment, b: Segment, p: Point, q: Point) {
   vector.both_parallel(direction(a), direction(b), step)
 }
 
+pub proof fn same_offset(line: Segment, p: Point, q: Point) {
+  claim if p.is_at(q) { (line.offset(p) == 0) == (line.offset(q) == 0) }
+
+  if p.is_at(q) {
+    zero_together(line.offset(p), q.scale, line.offset(q), p.scale)
+  }
+}
+
 pub proof fn off_the_line(line: Segment, p: Point, q: Point, r: Point) {
   require line.offset(p) == 0, line.offset(q) == 0
   claim form_triangle(p, q, r) == (not p.is_at(q) and line.offset(r) != 0)

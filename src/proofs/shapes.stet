@@ -46,6 +46,15 @@ pub proof fn no_triangle_is_invented(a: Segment, b: Segment, c: Segment) {
   }
 }
 
+proof fn crossings_form_triangle(a: Segment, b: Segment, c: Segment, p: Point, q: Point, r: Point) {
+  require make_triangle(a, b, c), a.crossing(b) == p, b.crossing(c) == q, c.crossing(a) == r
+  claim form_triangle(p, q, r) and are_corners(a, b, c, p, q, r)
+
+  no_triangle_is_invented(a, b, c)
+  geometry.off_the_line(b, p, q, r)
+  geometry.same_offset(a, p, q)
+}
+
 proof fn meet_at_corner(a: Segment, b: Segment, corner: Point, away: Point) {
   require a.has(corner), b.has(corner), b.has(away), a.offset(away) != 0
   claim a.crossing(b) is not none
