@@ -1,11 +1,13 @@
 // Decides whether a reader can trust their eyes. A figure that passes looks like what it is.
 import ./figure { Figure }
-import ./geometry { Point, Segment, extent }
-import ./ruler { are_nearly_parallel, comes_within, direction }
-import ./shapes { Shape }
-import ./vector
+import ./geometry { Point, Segment, extent, is_on, runs_along, stays_on }
+import ./ruler {
+  are_nearly_parallel, all_fit_strip, comes_within, direction, enlarged, is_wide, is_wide_every_way,
+}
+import ./shapes { Shape, is_outline }
+import ./vector { Vector, has_length, is_below, measured_against, splits_lengths }
 
-part proofs/legibility
+part proofs/angles, proofs/widths
 
 // The least distance by which a line may miss a crossing or the end of another line.
 const min_gap = extent / 40
@@ -87,6 +89,14 @@ pub fn is_clear(figure: Figure) -> Bool {
 // A convex shape is narrowest between one of its sides and the corner that's farthest from it. This
 // goes by width and not by area, since a long sliver is as hard to see as a speck.
 pub fn is_visible(figure: Figure, shape: Shape) -> Bool {
+  claim if shapes.is_in(figure, :triangles, shape) or shapes.is_in(figure, :squares, shape) {
+    result == is_wide(shape.corners(figure), 30)
+  }
+
   corners = shape.corners(figure)
-  shape.sides(figure).all(side => corners.any(corner => not side.is_line_within(min_width, corner)))
+  sides = shape.sides(figure)
+  prove if shapes.is_in(figure, :triangles, shape) { is_outline(:triangles, sides, corners) }
+  prove if shapes.is_in(figure, :squares, shape) { is_outline(:squares, sides, corners) }
+  proof sides_decide_width(sides, corners)
+  sides.all(side => corners.any(corner => not side.is_line_within(min_width, corner)))
 }

@@ -1,6 +1,7 @@
 // A figure with its answer. Only `Puzzle.of` can make one, so whatever gets drawn has passed it.
 import ./figure { Figure }
 import ./legibility { has_no_near_miss, is_clear, is_visible }
+import ./ruler { is_wide }
 import ./shapes { Kind, Shape }
 
 pub type Puzzle {
@@ -13,6 +14,7 @@ pub type Puzzle {
   }
   claim has_no_near_miss(@figure.segments)
   claim every shape in @answers { is_visible(@figure, shape) }
+  claim every shape in @answers { is_wide(shape.corners(@figure), 30) }
 
 // Returns none if lines almost meet, or a shape of this kind is too small to see.
 pub fn Puzzle.of(take figure: Figure, kind: Kind) -> Puzzle? {

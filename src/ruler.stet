@@ -81,3 +81,33 @@ pub spec fn is_square(p: Vector, q: Vector, r: Vector, s: Vector) -> Bool {
     and first.dot(last) == 0
     and first.length_squared() == last.length_squared()
 }
+
+// Whether the shape with these corners is at least this wide. A square's width is its side.
+pub spec fn is_wide(corners: [Point], width: Int) -> Bool {
+  opaque
+  match corners {
+    [p, q, r] => is_wide_every_way(
+      enlarged(p, q.scale * r.scale),
+      enlarged(q, p.scale * r.scale),
+      enlarged(r, p.scale * q.scale),
+      width * p.scale * q.scale * r.scale,
+    )
+    [p, q, r, s] => {
+      side =
+        enlarged(q, p.scale * r.scale * s.scale).minus(enlarged(p, q.scale * r.scale * s.scale))
+      not side.is_shorter_than(width * p.scale * q.scale * r.scale * s.scale)
+    }
+    else => false
+  }
+}
+
+pub spec fn is_wide_every_way(p: Vector, q: Vector, r: Vector, width: Int) -> Bool {
+  opaque
+  every way: Vector { not all_fit_strip(p, q, r, way, width) }
+}
+
+pub spec fn all_fit_strip(p: Vector, q: Vector, r: Vector, way: Vector, width: Int) -> Bool {
+  q.minus(p).fits_strip(way, width)
+    and r.minus(q).fits_strip(way, width)
+    and p.minus(r).fits_strip(way, width)
+}

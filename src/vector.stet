@@ -22,6 +22,18 @@ pub spec fn Vector.is_shorter_than(self, length: Int) -> Bool {
   @length_squared() < length * length
 }
 
+// Whether this step goes less than `width` across a strip that runs along `way`.
+pub spec fn Vector.fits_strip(self, way: Vector, width: Int) -> Bool {
+  opaque
+  is_below(way.cross(self), width, way.length_squared())
+}
+
+// Whether |n| is less than `limit` times the square root of `squared`.
+pub spec fn is_below(n: Int, limit: Int, squared: Int) -> Bool {
+  opaque
+  n * n < limit * limit * squared
+}
+
 pub proof fn has_length(u: Vector) {
   claim u.length_squared() >= 0
   claim (u.length_squared() == 0) == u.is_zero()

@@ -1,4 +1,4 @@
-// Shows that the tests in legibility.stet accept just what a ruler would.
+// Shows that the test for a shallow crossing goes by its angle.
 part of legibility
 
 proof fn slope_gives_angle(a: Segment, b: Segment) {
@@ -6,7 +6,7 @@ proof fn slope_gives_angle(a: Segment, b: Segment) {
 
   spec u = direction(a)
   spec v = direction(b)
-  vector.splits_lengths(u, v)
+  splits_lengths(u, v)
   squaring_keeps_order(u.cross(v) * 6, u.dot(v))
 }
 
