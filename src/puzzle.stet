@@ -18,6 +18,13 @@ pub type Puzzle {
 
 // Returns none if lines almost meet, or a shape of this kind is too small to see.
 pub fn Puzzle.of(take figure: Figure, kind: Kind) -> Puzzle? {
+  claim if result is some(puzzle) { puzzle.figure == old figure and puzzle.kind == kind }
+
+  // Nothing else gets a figure rejected.
+  claim if result is none and has_no_near_miss((old figure).segments) {
+    any shape in shapes.find(old figure, kind) { not is_wide(shape.corners(old figure), 30) }
+  }
+
   if not is_clear(figure) { return none }
   answers = shapes.find(figure, kind)
   if not answers.all(shape => is_visible(figure, shape)) { return none }
