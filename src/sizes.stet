@@ -16,6 +16,7 @@ data Measured { shape: Shape, measure: Measure }
 // Returns the groups from the smallest size up, with the smallest shapes first in each.
 pub fn groups(puzzle: Puzzle) -> List<Group> {
   claim is_permutation(result.flat_map(group => group.shapes), puzzle.answers)
+  claim every group in result { group.shapes.size > 0 }
 
   web = Web.of(puzzle.figure)
   ordered = puzzle.answers.sorted_by(shape => place_in_group(puzzle.figure, shape))
@@ -30,6 +31,7 @@ pub fn groups(puzzle: Puzzle) -> List<Group> {
 // Starts a new group wherever the measure changes.
 fn gather(entries: [Measured]) -> List<Group> {
   claim result.flat_map(group => group.shapes) == entries.map(entry => entry.shape)
+  claim every group in result { group.shapes.size > 0 }
 
   var found = List<Group>()
   for at, entry in entries {
