@@ -34,6 +34,8 @@ const missed_total: u8 = 1
 const write_failed: u8 = 3
 
 fn Options.request(self) -> Request {
+  claim result.kind == @shape and result.total == @total and result.seed == @seed
+
   own_frame: Frame = match @shape {
     :triangles => :triangle
     :squares => :square
@@ -47,6 +49,10 @@ fn report(exit_code: u8, message: Str) -> u8 {
 }
 
 fn main() -> u8 {
+  claim if result == 0 {
+    every search.make(request) returned made { made.total() == request.total }
+  }
+
   options = cli.read<Options>("how-many") catch e { return cli.report(e) }
   puzzle = search.make(options.request())
   picture = match options.sheet {
