@@ -39,7 +39,6 @@ pub proof fn straight_links_join_up(figure: Figure, p: Point, q: Point, r: Point
     geometry.off_the_line(lines[first], p, q, r)
     geometry.two_points_fix_a_line(lines[first], lines[second], q, r)
     prove lines[first].joins(lines[second]) and lines[second].joins(lines[first])
-    prove first == second
   }
 }
 

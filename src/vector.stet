@@ -52,16 +52,11 @@ pub proof fn parallel(u: Vector, v: Vector, other: Vector) {
 
   measured_against(u, v, other)
   not_both_ways(u, v)
-  zero_together(v.cross(other), u.length_squared(), u.cross(other), u.dot(v))
-  zero_together(v.dot(other), u.length_squared(), u.dot(other), u.dot(v))
 }
 
 pub proof fn both_parallel(u: Vector, v: Vector, common: Vector) {
   require not common.is_zero(), u.cross(common) == 0, v.cross(common) == 0
   claim u.cross(v) == 0
-
-  measured_against(common, u, v)
-  has_length(common)
 }
 
 // Of two perpendicular directions, each one's parallels are the other's perpendiculars.
@@ -87,8 +82,6 @@ pub proof fn straight_across(line: Vector, step: Vector, offset: Int, reach: Int
   claim if step.is_shorter_than(reach * zoom) { is_in_reach }
   claim if is_in_reach and line.dot(step) == 0 { step.is_shorter_than(reach * zoom) }
 
-  has_length(line)
-  splits_lengths(line, step)
   compare_squares(
     line.cross(step),
     line.dot(step),
@@ -118,11 +111,7 @@ proof fn compare_squares(
     step < (reach * zoom) * (reach * zoom)
   }
 
-  prove zoom * zoom > 0 and along * along >= 0
   prove across * across == offset * offset * zoom * zoom
-
-  scaling_keeps_order(step, (reach * zoom) * (reach * zoom), line)
-  scaling_keeps_order(offset * offset, reach * reach * line, zoom * zoom)
 }
 
 // Going any way that leads away from a target leaves it no nearer.
@@ -138,10 +127,7 @@ pub proof fn moves_away(
   require left == target.times(zoom).minus(way.times(amount)), left.is_shorter_than(reach * zoom)
   claim target.length_squared() < reach * reach
 
-  has_length(way.times(amount))
   mul_nonnegative(-way.dot(target), amount * zoom)
-  prove left.length_squared() >= target.length_squared() * zoom * zoom
-  scaling_keeps_order(target.length_squared(), reach * reach, zoom * zoom)
 }
 
 // Gives the products of v and w from how far each goes along u and across it.

@@ -6,7 +6,6 @@ proof fn slope_gives_angle(a: Segment, b: Segment) {
 
   spec u = direction(a)
   spec v = direction(b)
-  splits_lengths(u, v)
   squaring_keeps_order(u.cross(v) * 6, u.dot(v))
 }
 

@@ -19,12 +19,10 @@ pub proof fn each_triangle_counts_once(figure: Figure, p: Point, q: Point, r: Po
   no_other_side(figure, a, r, p)
   no_other_side(figure, b, p, q)
   no_other_side(figure, c, q, r)
-  prove a != b and b != c and c != a
 
   spec first = min(a, min(b, c))
   spec last = max(a, max(b, c))
   spec middle = max(min(a, b), min(max(a, b), c))
-  prove is_triangle(lines, :triangle(first, middle, last))
   prove is_only_triangle(figure, :triangle(first, middle, last), p, q, r)
 }
 
@@ -115,7 +113,6 @@ proof fn no_other_side(figure: Figure, side: Size, p: Point, q: Point) {
     if lines[other].has(p) and lines[other].has(q) { other == side }
   } by {
     geometry.two_points_fix_a_line(lines[side], lines[other], p, q)
-    prove lines[side].joins(lines[other]) and lines[other].joins(lines[side])
   }
 }
 

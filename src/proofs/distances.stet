@@ -25,7 +25,6 @@ proof fn lies_at(line: Segment, share: Share, point: Point) {
   claim lies_on(line, point)
 
   has_if_along(line, point, share.part, share.whole)
-  prove share.is_proper()
 }
 
 // The step from the peg to the point, enlarged by the point's scale.
@@ -44,8 +43,6 @@ spec fn foot(line: Segment, point: Point) -> Share {
 proof fn foot_is_square_on(line: Segment, point: Point) {
   claim foot(line, point).whole > 0
   claim direction(line).dot(step_from(line, foot(line, point), point)) == 0
-
-  has_length(direction(line))
 }
 
 proof fn foot_from_end(line: Segment, point: Point) {
@@ -61,8 +58,6 @@ proof fn line_is_nearest(line: Segment, share: Share, distance: Coordinate, poin
       and direction(line).dot(step_from(line, share, point)) == 0 {
     is_near(line, share, distance, point)
   }
-
-  prove direction(line).cross(step_from(line, share, point)) == line.offset(point) * share.whole
 
   vector.straight_across(
     direction(line),
@@ -129,6 +124,7 @@ proof fn nearest_point_decides(line: Segment, distance: Coordinate, point: Point
     } else if nearest.part > nearest.whole {
       comes_near_at(line, Share { part: 1, whole: 1 }, distance, point)
     } else {
+      // Between the ends, the nearest place is the foot itself.
       comes_near_at(line, nearest, distance, point)
     }
   }
@@ -162,8 +158,6 @@ pub proof fn two_points_fix_a_line(a: Segment, b: Segment, p: Point, q: Point) {
   claim a.is_parallel_to(b) and b.is_parallel_to(a)
 
   spec step = enlarged(q, p.scale).minus(enlarged(p, q.scale))
-  prove direction(a).cross(step) == a.offset(q) * p.scale - a.offset(p) * q.scale
-  prove direction(b).cross(step) == b.offset(q) * p.scale - b.offset(p) * q.scale
   vector.both_parallel(direction(a), direction(b), step)
 }
 
@@ -180,10 +174,7 @@ pub proof fn off_the_line(line: Segment, p: Point, q: Point, r: Point) {
   claim form_triangle(p, q, r) == (not p.is_at(q) and line.offset(r) != 0)
 
   spec zoom = p.scale * q.scale * r.scale
-  stays_on(line, p, q.scale * r.scale, zoom)
-  stays_on(line, q, p.scale * r.scale, zoom)
   stays_on(line, r, p.scale * q.scale, zoom)
-  ruler.stay_apart(p, q, r.scale)
   has_area(
     line,
     enlarged(p, q.scale * r.scale),
@@ -197,7 +188,5 @@ proof fn has_area(line: Segment, p: Vector, q: Vector, r: Vector, zoom: Int) {
   require is_on(line, p, zoom), is_on(line, q, zoom)
   claim ruler.is_triangle(p, q, r) == (p != q and not is_on(line, r, zoom))
 
-  runs_along(line, p, q, zoom)
-  prove is_on(line, r, zoom) == (direction(line).cross(r.minus(p)) == 0)
   if p != q { vector.parallel(direction(line), q.minus(p), r.minus(p)) }
 }

@@ -4,16 +4,12 @@ part of ruler
 pub proof fn stay_apart(p: Point, q: Point, factor: Int) {
   require factor > 0
   claim p.is_at(q) == (enlarged(p, q.scale * factor) == enlarged(q, p.scale * factor))
-
-  scaling_keeps_order(p.x * q.scale, q.x * p.scale, factor)
-  scaling_keeps_order(p.y * q.scale, q.y * p.scale, factor)
 }
 
 pub proof fn square_is_symmetric(p: Point, q: Point, r: Point, s: Point) {
   require form_square(p, q, r, s)
   claim form_square(q, r, s, p) and form_square(s, r, q, p) and not p.is_at(q)
 
-  stay_apart(p, q, r.scale * s.scale)
   turns_and_flips(
     enlarged(p, q.scale * r.scale * s.scale),
     enlarged(q, p.scale * r.scale * s.scale),

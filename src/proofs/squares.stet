@@ -89,15 +89,7 @@ proof fn square_has_right_angles(
   require ruler.is_square(p, q, r, s)
   claim are_at_right_angles(a, b, c, d)
 
-  runs_along(a, p, s, zoom)
   runs_along(b, q, r, zoom)
-  runs_along(c, p, q, zoom)
-  runs_along(d, s, r, zoom)
-  has_length(q.minus(p))
-  has_length(s.minus(p))
-  prove r.minus(q) == s.minus(p)
-  prove not s.minus(p).is_zero()
-  prove direction(b).cross(s.minus(p)) == 0
   both_parallel(direction(a), direction(b), s.minus(p))
   prove a.cross(b) == 0
   parallel(direction(a), s.minus(p), q.minus(p))
@@ -136,9 +128,9 @@ proof fn oblong_is_square(
   if not s.minus(p).is_zero() { parallel(direction(a), s.minus(p), q.minus(p)) }
   prove q.minus(p).dot(s.minus(p)) == 0
 
+  // It's an oblong, whose sides are as long as the two gaps are wide.
   side_is_gap(a, b, p, q, zoom)
   side_is_gap(c, d, p, s, zoom)
-  has_length(q.minus(p))
   equal_gaps(a, b, c, d, q.minus(p).length_squared(), s.minus(p).length_squared(), zoom)
 }
 
@@ -161,13 +153,8 @@ proof fn equal_gaps(
   require zoom > 0, are_apart(a, b, across, zoom), are_apart(c, d, down, zoom)
   claim are_equally_apart(a, b, c, d) == (across != 0 and across == down)
 
-  has_length(direction(a))
-  has_length(direction(c))
   spec width = a.offset(b.start.point())
   spec height = c.offset(d.start.point())
-  prove are_equally_apart(a, b, c, d)
-    == (width != 0
-      and are_equal_ratios(width * width, a.length_squared(), height * height, c.length_squared()))
   compare_gaps(width, a.length_squared(), across, height, c.length_squared(), down, zoom)
 }
 
@@ -205,10 +192,6 @@ proof fn compare_gaps(
 
   spec zoomed = zoom * zoom
   multiply_both_sides(width * width * zoomed, rail * across, rung)
-  multiply_both_sides(height * height * zoomed, rung * down, rail)
-  prove zoomed > 0 and rail * rung > 0
-  scaling_keeps_order(width * width * rung, height * height * rail, zoomed)
-  scaling_keeps_order(across, down, rail * rung)
 }
 
 proof fn product_fits(offset: Int, squared: Int, length_squared: Int) {

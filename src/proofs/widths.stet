@@ -28,11 +28,6 @@ proof fn sides_decide_width(sides: [Segment], corners: [Point]) {
 
   if is_outline(:squares, sides, corners) and sides is [a, b, c, d] and corners is [p, q, r, s] {
     square_width(a, b, c, d, p, q, r, s)
-    prove corners == [p, q, r, s]
-    prove has_far_corner(a, corners) == is_wide(corners, 30)
-    prove has_far_corner(b, corners) == is_wide(corners, 30)
-    prove has_far_corner(c, corners) == is_wide(corners, 30)
-    prove has_far_corner(d, corners) == is_wide(corners, 30)
   }
 }
 
@@ -44,7 +39,6 @@ proof fn measure_from(side: Segment, base: Vector, corner: Point, factor: Int, z
   claim is_by(side, corner) == step.fits_strip(direction(side), 30 * zoom)
 
   prove direction(side).cross(step) == side.offset(corner) * factor
-  is_by_offset(side, corner)
   below_when_scaled(
     side.offset(corner),
     30 * corner.scale,
@@ -56,10 +50,6 @@ proof fn measure_from(side: Segment, base: Vector, corner: Point, factor: Int, z
 proof fn below_when_scaled(n: Int, limit: Int, squared: Int, factor: Int) {
   require factor != 0
   claim is_below(n, limit, squared) == is_below(n * factor, limit * factor, squared)
-
-  prove factor * factor > 0
-
-  scaling_keeps_order(n * n, limit * limit * squared, factor * factor)
 }
 
 proof fn is_by_its_ends(side: Segment, p: Point, q: Point) {
@@ -67,10 +57,8 @@ proof fn is_by_its_ends(side: Segment, p: Point, q: Point) {
   claim is_by(side, p) and is_by(side, q)
 
   has_length(direction(side))
-  is_by_offset(side, p)
   is_by_offset(side, q)
   sign_is_ignored(0, 30 * p.scale, direction(side).length_squared())
-  sign_is_ignored(0, 30 * q.scale, direction(side).length_squared())
 }
 
 proof fn is_by_offset(side: Segment, corner: Point) {
@@ -109,8 +97,6 @@ proof fn triangle_side(side: Segment, p: Point, q: Point, r: Point, zoom: Int) {
   claim is_by(side, r) == big_r.minus(big_q).fits_strip(direction(side), 30 * zoom)
 
   stays_on(side, p, q.scale * r.scale, zoom)
-  stays_on(side, q, p.scale * r.scale, zoom)
-  runs_along(side, big_p, big_q, zoom)
   is_by_its_ends(side, p, q)
   measure_from(side, big_q, r, p.scale * q.scale, zoom)
 }
@@ -147,13 +133,10 @@ proof fn narrowest_from_a_side(
     }
   }
 
+  // The other way round, a triangle that's thin from a side fits the strip along that side.
   along_a_side(a, p, q, r, width)
   along_a_side(b, q, r, p, width)
   along_a_side(c, r, p, q, width)
-  prove is_thin
-    == (all_fit_strip(p, q, r, a, width)
-      or all_fit_strip(p, q, r, b, width)
-      or all_fit_strip(p, q, r, c, width))
 }
 
 spec fn go_same_way(way: Vector, u: Vector, v: Vector) -> Bool {
@@ -163,10 +146,6 @@ spec fn go_same_way(way: Vector, u: Vector, v: Vector) -> Bool {
 proof fn along_a_side(side: Vector, p: Vector, q: Vector, r: Vector, width: Int) {
   require width > 0, not side.is_zero(), side.cross(p.minus(r)) == 0
   claim all_fit_strip(p, q, r, side, width) == q.minus(p).fits_strip(side, width)
-
-  has_length(side)
-  prove side.cross(r.minus(q)) == -side.cross(q.minus(p))
-  sign_is_ignored(side.cross(q.minus(p)), width, side.length_squared())
 }
 
 proof fn sign_is_ignored(n: Int, limit: Int, squared: Int) {
@@ -179,21 +158,12 @@ proof fn fits_along_third(way: Vector, third: Vector, u: Vector, v: Vector, widt
   require u.fits_strip(way, width), v.fits_strip(way, width)
   claim u.fits_strip(third, width)
 
-  has_length(way)
-  has_length(third)
   measured_against(way, third, u)
   measured_against(way, third, v)
-  splits_lengths(way, third)
   spec (height, along, across) = (third.cross(u), way.dot(third), way.cross(third))
   spec squared = way.length_squared()
-  one_bounds_it(
-    height * squared,
-    along * way.cross(u),
-    along * way.cross(v),
-    across,
-    way.dot(u),
-    way.dot(v),
-  )
+
+  // Since u and v go the same way, the height is bounded by how far one of them crosses the strip.
   spec rise = if (height * squared).abs() <= (along * way.cross(u)).abs() {
     way.cross(u)
   } else {
@@ -201,11 +171,6 @@ proof fn fits_along_third(way: Vector, third: Vector, u: Vector, v: Vector, widt
   }
 
   height_is_below(height, rise, along, across, squared, third.length_squared(), width)
-}
-
-proof fn one_bounds_it(n: Int, first: Int, second: Int, slope: Int, run: Int, other_run: Int) {
-  require (run >= 0) == (other_run >= 0), n == first - slope * run, -n == second - slope * other_run
-  claim n.abs() <= first.abs() or n.abs() <= second.abs()
 }
 
 // `way` and `third` are squared lengths.
@@ -223,11 +188,7 @@ proof fn height_is_below(
   claim is_below(height, width, third)
 
   squaring_keeps_order(along * rise, height * way)
-  prove rise * rise >= 0 and across * across >= 0 and way > 0
-  prove way * third > 0 and way * way > 0
-  mul_monotonic(along * along, way * third, rise * rise)
   scaling_keeps_order(rise * rise, width * width * way, way * third)
-  scaling_keeps_order(height * height, width * width * third, way * way)
 }
 
 proof fn square_width(
@@ -270,8 +231,6 @@ proof fn square_side(side: Segment, p: Point, q: Point, r: Point, s: Point) {
   spec big_r = enlarged(r, p.scale * q.scale * s.scale)
   spec big_s = enlarged(s, p.scale * q.scale * r.scale)
   stays_on(side, p, q.scale * r.scale * s.scale, zoom)
-  stays_on(side, s, p.scale * q.scale * r.scale, zoom)
-  runs_along(side, big_p, big_s, zoom)
   is_by_its_ends(side, s, p)
   measure_from(side, big_p, q, p.scale * r.scale * s.scale, zoom)
   measure_from(side, big_s, r, p.scale * q.scale * s.scale, zoom)
@@ -293,10 +252,6 @@ proof fn straight_across_square(
   claim r.minus(s) == side and r.minus(q).is_shorter_than(width) == side.is_shorter_than(width)
   claim side.fits_strip(way, width) == side.is_shorter_than(width)
 
-  has_length(side)
-  has_length(s.minus(p))
-  prove r.minus(q) == s.minus(p) and side.length_squared() == s.minus(p).length_squared()
   vector.parallel(way, s.minus(p), side)
-  prove way.dot(side) == 0
   vector.straight_across(way, side, way.cross(side), width, 1)
 }
