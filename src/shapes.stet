@@ -42,6 +42,10 @@ pub fn find(figure: Figure, kind: Kind) -> List<Shape> {
 
 // Returns the segments that the sides lie on, in order around the shape.
 pub fn Shape.sides(self, figure: Figure) -> List<Segment> {
+  claim every p: Point {
+    every q: Point { are_linked(result, p, q) == @has_side(figure, p, q) }
+  }
+
   lines = figure.segments
   match self {
     :triangle(a, b, c) => [lines[a], lines[b], lines[c]]
