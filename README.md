@@ -25,26 +25,42 @@ It exits with 0 if the figure has the requested total, and with 1 if it wrote th
 found. 2 means a wrong option, and 3 that the file couldn't be saved.
 
 ## What's proved
+src/ruler.stet says what a triangle, a square, a distance, an angle and a width are, and what it is
+to lie on a segment. The program runs none of it, and its own formulas are proved to agree with it.
+
+**The count**
 - Crossings are exact. Two segments that aren't parallel are found to cross just when they share a
   point, and the crossing lies on both.
-- Merging adds no ink and loses none, and leaves no two segments that touch along one line.
-- Every three of the merged segments that make a triangle are counted exactly once, and nothing else
-  is. They make one just when they meet in pairs at three corners that aren't in a line.
-- Every four that pass the test for a square are counted exactly once, and nothing else is. That
-  test itself (right angles, equal sides) is only tested.
-- The key's layout has one place for each counted shape, and as many places as the total.
+- Merging adds no ink and loses none. Each piece ends up on one segment, and so do two stretches of
+  ink that carry straight on from each other.
+- If a reader points to the corners of a triangle or a square, at any tilt, and each side lies on a
+  merged segment, then exactly one counted shape runs around those corners.
+- Whatever is counted has corners that form a triangle or a square, with its sides on the figure.
 
-These rest on the few lines in src/geometry.stet that say what it means for a point to be on a
-segment. Those are tested against the model below.
+**Which figures are rejected,** in a frame that's 720 wide. Each of these rejects one, and nothing
+else does. A sheet can only be drawn from a figure that has passed.
+- A line comes within less than 18 of a crossing, or of another line's end, without touching it.
+- Two lines meet at a slope of less than 1 in 6.
+- A counted triangle is less than 30 wide in some direction, or a counted square's side is under 30.
 
-## What's checked on every figure
-No line almost meets a crossing of two others, and every counted shape is wide enough to see. It's
-proved that no figure is drawn without passing both checks, but how they measure is only tested.
+**The key and the command**
+- The key's layout has one place for each counted shape, and as many places as the total. No two of
+  them overlap, and all are within the layout's bounds. The proof stops there, before the SVG.
+- The command never exits with 0 after making a figure that misses the requested total.
+
+The proofs are about calls that return. They don't rule out a crash, or show that the search ends.
+Some arithmetic and indexes are checked at run time, as is that a bare frame is accepted.
 
 ## What's only tested
-- The whole count, from loose pieces to shapes, against well-known puzzles and a slow model that
-  merges nothing and looks for corners.
-- The SVG. Tests read it back, recount its figure, and match each shape with one thumbnail.
-- The sizes that shapes are grouped by, and that no thumbnail hides another.
-- That the search reaches a total (each from 1 to 60, in every frame), that a miss is reported, and
-  that a seed repeats its figure. `slow/largest.sh` tries the largest totals, and is run by hand.
+- What the sheets show. Tests work out from the SVG what's painted where, and recount its figure.
+  Each shape has one numbered thumbnail, nothing overlaps or leaves the page, and pens, colors and
+  shapes can be seen. They estimate how wide words are, and use no real viewer.
+- The sizes that shapes are grouped by, and that each heading is true of the thumbnails under it.
+- That the same options keep their figure. Scripts pin about 90, of both shapes and in every frame.
+  A change that moved only other figures would get past them.
+- That the search reaches a total (each from 1 to 60, in every frame), that it uses the shape and
+  frame that were asked for, and the message for a miss.
+- The whole count from loose pieces to shapes, in one go, against well-known puzzles and a slow model
+  that merges nothing and looks for corners.
+
+`slow/largest.sh` tries the largest totals, and is run by hand.
