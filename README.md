@@ -60,7 +60,7 @@ Some arithmetic and indexes are checked at run time, as is that a bare frame is 
   A change that moved only other figures would get past them.
 - That the search reaches a total (each from 1 to 60, in every frame), that it uses the shape and
   frame that were asked for, and the message for a miss.
-- The whole count from loose pieces to shapes, in one go, against well-known puzzles and a slow model
-  that merges nothing and looks for corners.
+- The whole count from loose pieces to shapes, in one go, against well-known puzzles and a slow
+  model that merges nothing and looks for corners.
 
 `slow/largest.sh` tries the largest totals, and is run by hand.
