@@ -48,4 +48,10 @@ pin 1641548104 draw --total 401 --frame square
 pin 2353152500 draw --total 149 --frame hexagon
 pin 2356164422 draw --total 149 --shape squares
 
+# In these, tidying passes over a figure that's nearer to the total than its attempt had got.
+pin 1853764921 draw --total 58 --seed 4
+pin 2763039999 draw --total 44 --seed 3 --frame square
+pin 553501869 draw --total 65 --frame hexagon
+pin 4171446509 draw --total 28 --seed 3 --shape squares
+
 exit $failed
