@@ -24,8 +24,19 @@ pub data Request { kind: Kind, frame: Frame, total: Total, seed: Int }
 
 type Draft { marks: List<Mark>, puzzle: Puzzle }
 
+// Whether no figure that has been accepted so far in this call is nearer to the total.
+spec fn is_nearest(puzzle: Puzzle, total: Int) -> Bool {
+  every Puzzle.of(_, _) returned accepted {
+    if accepted is some(other) {
+      (puzzle.answers.size - total).abs() <= (other.answers.size - total).abs()
+    }
+  }
+}
+
 // Returns a puzzle with the requested total, or else the nearest that was found.
 pub fn make(request: Request) -> Puzzle uses nothing {
+  claim is_nearest(result, request.total)
+
   bare = request.draft([]) else panic("a bare frame is legible")
   var best = copy bare, hits = 0
   for number in 0..attempts {
