@@ -43,9 +43,11 @@ else does. A sheet can only be drawn from a figure that has passed.
 - Two lines meet at a slope of less than 1 in 6.
 - A counted triangle is less than 30 wide in some direction, or a counted square's side is under 30.
 
-**The key and the command**
+**The key, the search and the command**
 - The key's layout has one place for each counted shape, and as many places as the total. No two of
   them overlap, and all are within the layout's bounds. The proof stops there, before the SVG.
+- Of all the figures that the search tries and doesn't reject, none is nearer to the requested total
+  than the one that it returns. One that it never tried may be.
 - The command never exits with 0 after making a figure that misses the requested total.
 
 The proofs are about calls that return. They don't rule out a crash, or show that the search ends.

@@ -24,6 +24,9 @@ pub data Request { kind: Kind, frame: Frame, total: Total, seed: Int }
 
 type Draft { marks: List<Mark>, puzzle: Puzzle }
 
+// Tidying keeps a draft's total, so it may pass over one that's nearer to the requested total.
+type Outcome { tidied: Draft, nearest: Draft }
+
 // Whether no figure that has been accepted so far in this call is nearer to the total.
 spec fn is_nearest(puzzle: Puzzle, total: Int) -> Bool {
   every Puzzle.of(_, _) returned accepted {
@@ -38,25 +41,39 @@ pub fn make(request: Request) -> Puzzle uses nothing {
   claim is_nearest(result, request.total)
 
   bare = request.draft([]) else panic("a bare frame is legible")
-  var best = copy bare, hits = 0
+  var best = copy bare, nearest = copy bare, hits = 0
   for number in 0..attempts {
+    invariant is_nearest(nearest.puzzle, request.total)
+
     if hits == shortlist or (hits > 0 and number >= symmetric_attempts) { break }
-    draft = request.attempt(bare, number)
-    if request.miss(draft) == 0 { hits += 1 }
-    if request.is_better(draft, best) { best = draft }
+    outcome = request.attempt(bare, number)
+    if request.miss(outcome.tidied) == 0 { hits += 1 }
+    if request.is_better(outcome.tidied, best) { best = outcome.tidied }
+    if request.miss(outcome.nearest) < request.miss(nearest) { nearest = outcome.nearest }
+  }
+
+  // A draft that was passed over is a last resort. If it competed with those that reach the total,
+  // seeds would change their figures. Tidying it may pass over one that's nearer still.
+  while request.miss(nearest) < request.miss(best) {
+    invariant is_nearest(nearest.puzzle, request.total)
+
+    outcome = request.tidy(nearest)
+    best = outcome.tidied
+    nearest = outcome.nearest
   }
 
   best.puzzle
 }
 
-fn Request.attempt(self, take start: Draft, number: Int) -> Draft {
+fn Request.attempt(self, start: Draft, number: Int) -> Outcome {
+  claim is_nearest(result.nearest.puzzle, @total)
+
   var rng = random.stream(@seed, number), draft = start
   divisions = @frame.divisions()
   board = Board { frame: @frame, divisions: divisions[rng.below(divisions.size)] }
   @adjust(edit draft, Pen(board, @kind, symmetries[rng.below(symmetries.size)]), edit rng)
   if number >= symmetric_attempts { @adjust(edit draft, Pen(board, @kind, :free), edit rng) }
-  @tidy(edit draft)
-  draft
+  @tidy(draft)
 }
 
 // Of two that are as near to the total, the one with fewer lines hides more shapes in them, and
@@ -76,8 +93,12 @@ fn Request.draft(self, take marks: List<Mark>) -> Draft? {
 
 // Keeps a change that gets no closer too, since it can take two marks to complete a shape.
 fn Request.adjust(self, edit draft: Draft, pen: Pen, edit rng: random.Rng) {
+  claim is_nearest(draft.puzzle, @total)
+
   var idle_steps = 0
   while @miss(draft) > 0 and idle_steps < patience {
+    invariant is_nearest(draft.puzzle, @total)
+
     idle_steps += 1
     var marks = draft.marks
     has_too_few = draft.puzzle.total() < @total
@@ -92,10 +113,19 @@ fn Request.adjust(self, edit draft: Draft, pen: Pen, edit rng: random.Rng) {
 }
 
 // Rubs out the marks that add nothing to the total.
-fn Request.tidy(self, edit draft: Draft) {
-  for at in reverse 0..draft.marks.size {
-    var marks = draft.marks
+fn Request.tidy(self, start: Draft) -> Outcome {
+  claim is_nearest(result.nearest.puzzle, @total)
+
+  var tidied = start, nearest = start
+  for at in reverse 0..start.marks.size {
+    invariant is_nearest(nearest.puzzle, @total)
+
+    var marks = tidied.marks
     _ = marks.remove(at)
-    if @draft(marks) is some(next) and next.puzzle.total() == draft.puzzle.total() { draft = next }
+    next = @draft(marks) else continue
+    if @miss(next) < @miss(nearest) { nearest = next }
+    if next.puzzle.total() == tidied.puzzle.total() { tidied = next }
   }
+
+  Outcome { tidied, nearest }
 }

@@ -44,7 +44,7 @@ test "of the figures that were compared, the one with the fewest lines is kept" 
   bare = request.draft([]) else panic("it's legible")
   var line_counts = List<Int>(), number = 0
   while line_counts.size < 3 {
-    puzzle = request.attempt(bare, number).puzzle
+    puzzle = request.attempt(bare, number).tidied.puzzle
     if puzzle.total() == 24 { line_counts.push(puzzle.figure.segments.size) }
     number += 1
   }
