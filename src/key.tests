@@ -189,3 +189,12 @@ test "each thumbnail is under a heading that gives its size, and how many have t
     expect words_at(sheet, rule.left, rule.top + 42.0) == [puzzle.kind.counted(counts[labels[at]])]
   }
 }
+
+test "a long heading ends before the next one in DejaVu Sans" {
+  puzzle = search.make(Request { kind: :squares, frame: :square, total: 81, seed: 2 })
+  texts = reader.elements(draw(puzzle, 2), "text")
+  long = texts.first_where(text => text.contains(">121/288 of the frame<")) else panic("no 121/288")
+  next = texts.first_where(text => text.contains(">4/9 of the frame<")) else panic("no 4/9")
+  width = 11.9 * F64(reader.number(long, "font-size"))  // As Chromium measures it.
+  expect width < F64(reader.number(next, "x") - reader.number(long, "x"))
+}
