@@ -198,3 +198,23 @@ test "a long heading ends before the next one in DejaVu Sans" {
   width = 11.9 * F64(reader.number(long, "font-size"))  // As Chromium measures it.
   expect width < F64(reader.number(next, "x") - reader.number(long, "x"))
 }
+
+test "every size of square that a board can hold has a heading that fits in one column" {
+  (divisions, is_tilted) = (each(Frame.square.divisions()), each(false, true))
+
+  // These squares are nested, so each is alone in its group. Leaving out the smallest moves the
+  // others along, which gives those at the end of a row a neighbor.
+  var pieces = Frame.square.sides()
+  for steps in each(1, 2)..=divisions {
+    half = steps * 360 / divisions
+    pieces.append(
+      if is_tilted {
+        polygon([(360, 0), (360 + half, half), (360, 2 * half), (360 - half, half)])
+      } else {
+        square_at(0, 0, 2 * half)
+      }
+    )
+  }
+
+  check_page(Puzzle.of(Figure.of(pieces), :squares) else panic("it's legible"), 1)
+}

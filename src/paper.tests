@@ -179,20 +179,24 @@ fn Element.paint(self, form: Form, places: [Place], words: Str = "") -> List<Pai
   [Paint { form, places, lightness: color.to_oklab().0, group: @group, pen, words }]
 }
 
-// In ems, and on the generous side for Helvetica or Arial.
-fn letter_width(letter: u8) -> F64 {
-  if " ,./'fijlrt".has(letter) {
-    0.39
+// In ems, and on the generous side for DejaVu Sans. That's a common stand-in where Helvetica and
+// Arial are missing, and it's wider than both.
+fn letter_width(letter: u8, is_bold: Bool) -> F64 {
+  regular = if " ,./'fijlrt".has(letter) {
+    0.41
   } else if letter is 'm' | 'w' | 'A'..='Z' {
-    0.95
+    0.98
   } else {
-    0.62
+    0.64
   }
+
+  if is_bold { regular * 1.13 } else { regular }
 }
 
 fn Element.paint_words(self, words: Str) -> List<Paint> {
   ((x, y), size) = (@place("x", "y"), @number("font-size") * @scale)
-  width = words.bytes.sum(letter => letter_width(letter)) * size
+  is_bold = @value("font-weight") == "bold"
+  width = words.bytes.sum(letter => letter_width(letter, is_bold)) * size
   left = match @value("text-anchor") {
     "start" => x
     "middle" => x - width / 2.0
