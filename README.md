@@ -56,7 +56,8 @@ Some arithmetic and indexes are checked at run time, as is that a bare frame is 
 ## What's only tested
 - What the sheets show. Tests work out from the SVG what's painted where, and recount its figure.
   Each shape has one numbered thumbnail, nothing overlaps or leaves the page, and pens, colors and
-  shapes can be seen. They estimate how wide words are, and use no real viewer.
+  shapes can be seen. They estimate how wide words are in DejaVu Sans, which is wider than the fonts
+  that the sheets ask for, and use no real viewer.
 - The sizes that shapes are grouped by, and that each heading is true of the thumbnails under it.
 - That the same options keep their figure. Scripts pin about 90, of both shapes and in every frame.
   A change that moved only other figures would get past them.

@@ -54,8 +54,8 @@ fn label(measure: Measure) -> Text {
 }
 
 fn heading(kind: Kind, at: Heading) -> Html {
-  name = svg.text(at.x, at.y + 26, Font { size: 15, weight: "bold" }, label(at.measure))
-  count = svg.text(at.x, at.y + 46, Font { size: 14, color: svg.faint_ink }, kind.counted(at.count))
+  name = svg.text(at.x, at.y + 26, Font { size: 13, weight: "bold" }, label(at.measure))
+  count = svg.text(at.x, at.y + 46, Font { size: 13, color: svg.faint_ink }, kind.counted(at.count))
   """
     <g class="heading"><rect x="{at.x}" y="{at.y}" width="{at.width}" height="2" fill="{svg.ink}"/>{name}{count}</g>
     """
