@@ -49,6 +49,8 @@ else does. A sheet can only be drawn from a figure that has passed.
 - Of all the figures that the search tries and doesn't reject, none is nearer to the requested total
   than the one that it returns. One that it never tried may be.
 - The command never exits with 0 after making a figure that misses the requested total.
+- If it exits with 0 or 1, it has searched just once, and its write has succeeded. Any sheet that it
+  draws is of the figure that the search returned.
 
 The proofs are about calls that return. They don't rule out a crash, or show that the search ends.
 Some arithmetic and indexes are checked at run time, as is that a bare frame is accepted.

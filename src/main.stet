@@ -53,6 +53,18 @@ fn main() -> u8 {
     every search.make(request) returned made { made.total() == request.total }
   }
 
+  claim if result == 0 or result == missed_total {
+    search.make.calls.size == 1 and io.save_or_print returned _
+  }
+
+  claim before question.draw(drawn, _) {
+    any search.make(_) returned made { made == drawn }
+  }
+
+  claim before key.draw(drawn, _) {
+    any search.make(_) returned made { made == drawn }
+  }
+
   options = cli.read<Options>("how-many") catch e { return cli.report(e) }
   puzzle = search.make(options.request())
   picture = match options.sheet {
