@@ -62,7 +62,8 @@ pub fn place(x: Int, y: Int, width: Int, content: [Html]) -> Html {
 
 // The frame's height when it's drawn `width` wide.
 pub fn height_at(figure: Figure, width: Int) -> Int {
-  bottom = figure.segments.map(line => max(line.start.y, line.end.y)).max() else 0
+  lower_ends = figure.segments.map(line => max(line.start.y, line.end.y))
+  bottom = lower_ends.max() else panic("a figure has a frame")
   (bottom * width).ceil_div(geometry.extent)
 }
 
