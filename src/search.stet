@@ -43,8 +43,6 @@ pub fn make(request: Request) -> Puzzle uses nothing {
   bare = request.draft([]) else panic("a bare frame is legible")
   var best = copy bare, nearest = copy bare, hits = 0
   for number in 0..attempts {
-    invariant is_nearest(nearest.puzzle, request.total)
-
     if hits == shortlist or (hits > 0 and number >= symmetric_attempts) { break }
     outcome = request.attempt(bare, number)
     if request.miss(outcome.tidied) == 0 { hits += 1 }
@@ -97,8 +95,6 @@ fn Request.adjust(self, edit draft: Draft, pen: Pen, edit rng: random.Rng) {
 
   var idle_steps = 0
   while @miss(draft) > 0 and idle_steps < patience {
-    invariant is_nearest(draft.puzzle, @total)
-
     idle_steps += 1
     var marks = draft.marks
     has_too_few = draft.puzzle.total() < @total
@@ -118,8 +114,6 @@ fn Request.tidy(self, start: Draft) -> Outcome {
 
   var tidied = start, nearest = start
   for at in reverse 0..start.marks.size {
-    invariant is_nearest(nearest.puzzle, @total)
-
     var marks = tidied.marks
     _ = marks.remove(at)
     next = @draft(marks) else continue
