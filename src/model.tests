@@ -114,6 +114,39 @@ pub fn squares(pieces: [Segment]) -> List<List<Dot>> {
   found.keys().sorted()
 }
 
+fn is_right_angle(p: Dot, corner: Dot, r: Dot) -> Bool {
+  (u, v) = (step(corner, p), step(corner, r))
+  u.0 * v.0 + u.1 * v.1 == 0
+}
+
+// Whether the two sides at this corner differ, and the shorter is at least 9/10 of the longer.
+fn are_nearly_equal(p: Dot, corner: Dot, r: Dot) -> Bool {
+  (u, v) = (step(corner, p), step(corner, r))
+  first = (u.0 * u.0 + u.1 * u.1) * r.w * r.w
+  second = (v.0 * v.0 + v.1 * v.1) * p.w * p.w
+  first != second and 10 * 10 * first >= 9 * 9 * second and 10 * 10 * second >= 9 * 9 * first
+}
+
+// Each near square's corners, with everything sorted.
+pub fn near_squares(pieces: [Segment]) -> List<List<Dot>> {
+  runs = straight_runs(pieces, dots(pieces))
+  var found = Set<List<Dot>>()
+  for p, from_p in runs {
+    for q in from_p {
+      for r in runs[q] {
+        if not (is_right_angle(p, q, r) and are_nearly_equal(p, q, r)) { continue }
+        for s in runs[r] {
+          if from_p.has(s) and is_right_angle(q, r, s) and is_right_angle(r, s, p) {
+            found.add([p, q, r, s].sorted())
+          }
+        }
+      }
+    }
+  }
+
+  found.keys().sorted()
+}
+
 pub fn Dot.floats(self) -> (F64, F64) { (F64(@x) / F64(@w), F64(@y) / F64(@w)) }
 
 fn distance(p: (F64, F64), q: (F64, F64)) -> F64 { (p.0 - q.0).hypot(p.1 - q.1) }

@@ -230,3 +230,47 @@ spec fn has_squares_before(
           }
   }
 }
+
+// Whether some oblong, of any size or tilt, could pass for a square.
+pub fn has_near_square(figure: Figure) -> Bool {
+  lines = figure.segments
+  for at, rail in lines {
+    if borders_near_square(rail, lines[at + 1..]) { return true }
+  }
+
+  false
+}
+
+// Whether `rail` and three of the others make a near square.
+fn borders_near_square(rail: Segment, others: [Segment]) -> Bool {
+  rungs = others.filter(line => rail.dot(line) == 0 and meet(rail, line))
+  for other_rail in others {
+    if not rail.is_parallel_to(other_rail) { continue }
+    common = rungs.filter(rung => meet(other_rail, rung))
+    if ladder_has_near_square(rail, other_rail, common) { return true }
+  }
+
+  false
+}
+
+// The rungs all cross both rails at a right angle.
+fn ladder_has_near_square(rail: Segment, other_rail: Segment, rungs: [Segment]) -> Bool {
+  for c in 0..rungs.size {
+    for d in c + 1..rungs.size {
+      if are_almost_equally_apart(rail, other_rail, rungs[c], rungs[d]) { return true }
+    }
+  }
+
+  false
+}
+
+// Whether the gap between the parallel segments a and b differs from that between c and d, but the
+// narrower is at least nine tenths of the wider.
+fn are_almost_equally_apart(a: Segment, b: Segment, c: Segment, d: Segment) -> Bool {
+  (width, height) = (a.offset(b.start.point()), c.offset(d.start.point()))
+
+  // These are the gaps' squares, on one scale. A hundred times either may not fit in an Int.
+  across = i128(width * width) * c.length_squared()
+  down = i128(height * height) * a.length_squared()
+  across != down and 100 * min(across, down) >= 81 * max(across, down)
+}

@@ -17,6 +17,11 @@ pub fn square_at(x: Int, y: Int, side: Int) -> List<Segment> {
   polygon([(x, y), (x + side, y), (x + side, y + side), (x, y + side)])
 }
 
+// An upright oblong in the top left corner.
+pub fn oblong(width: Int, height: Int) -> List<Segment> {
+  polygon([(0, 0), (width, 0), (width, height), (0, height)])
+}
+
 // A triangle with `rows` rows of small ones, each of which is drawn by itself.
 pub fn triangle_grid(rows: Int) -> List<Segment> {
   var pieces = List<Segment>()
