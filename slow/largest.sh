@@ -10,4 +10,4 @@ cd "$folder"
 
 "$check" triangles square 1000 3131335566
 "$check" triangles hexagon 1000 1479979429
-"$check" squares square 1000 3131335566
+"$check" squares square 1000 883507252

@@ -191,7 +191,9 @@ test "each thumbnail is under a heading that gives its size, and how many have t
 }
 
 test "a long heading ends before the next one in DejaVu Sans" {
-  puzzle = search.make(Request { kind: :squares, frame: :square, total: 81, seed: 2 })
+  tilted = polygon([(360, 0), (690, 330), (360, 660), (30, 330)])
+  figure = Figure.of(square_at(0, 0, 720) + square_at(0, 0, 480) + tilted)
+  puzzle = Puzzle.of(figure, :squares) else panic("it's legible")
   texts = reader.elements(draw(puzzle, 2), "text")
   long = texts.first_where(text => text.contains(">121/288 of the frame<")) else panic("no 121/288")
   next = texts.first_where(text => text.contains(">4/9 of the frame<")) else panic("no 4/9")

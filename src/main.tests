@@ -12,6 +12,8 @@ fn printed(arguments: Str) -> Text {
   run.stdout
 }
 
+fn saved(name: Str) -> Text { read_file(name) else panic("{name} wasn't saved") }
+
 test "the printed puzzle has the requested total, and doesn't tell it" with scenarios {
   with_tool(() => {
     sheet = printed("puzzle --total 17 --seed 5")
@@ -95,5 +97,30 @@ test "a figure with no triangles has a key with no thumbnails" with scenarios {
     sheet = printed("key --frame square --total 0")
     expect reader.captions(sheet)[1] == "0 triangles"
     expect reader.thumbnails(sheet).is_empty()
+  })
+}
+
+// Each of these once had a near square. The second's and the third's were at exactly nine tenths.
+test "a square puzzle and its key show no oblong that could pass for a square" with scenarios {
+  (total, seed) = each((9, 2), (29, 1), (9, 3), (120, 3))
+  with_tool(() => {
+    options = "--shape squares -n {total} -s {seed}"
+    expect run_command("puzzle {options} -o puzzle.svg") == CommandResult {}
+    expect run_command("key {options} -o key.svg") == CommandResult {}
+    lines = reader.segments(saved("key.svg"))
+    expect reader.segments(saved("puzzle.svg")) == lines
+    expect model.near_squares(lines) == []
+    expect model.squares(lines).size == total
+    expect reader.thumbnails(saved("key.svg")).size == total
+  })
+}
+
+test "the key that's saved after a miss has no near square" with scenarios {
+  with_tool(() => {
+    message = "how-many: this figure has 1 square, the nearest to 0 that was found\n"
+    expect run_command("key --shape squares -n 0 -o key.svg")
+      == CommandResult { exit_code: 1, stderr: message }
+    expect model.near_squares(reader.segments(saved("key.svg"))) == []
+    expect reader.thumbnails(saved("key.svg")).size == 1
   })
 }

@@ -16,16 +16,19 @@ pub type Puzzle {
   claim every shape in @answers { is_visible(@figure, shape) }
   claim every shape in @answers { is_wide(shape.corners(@figure), 30) }
 
-// Returns none if lines almost meet, or a shape of this kind is too small to see.
+// Returns none if lines almost meet, a shape of this kind is too small to see, or squares are
+// counted and an oblong could pass for one.
 pub fn Puzzle.of(take figure: Figure, kind: Kind) -> Puzzle? {
   claim if result is some(puzzle) { puzzle.figure == old figure and puzzle.kind == kind }
 
   // Nothing else gets a figure rejected.
   claim if result is none and has_no_near_miss((old figure).segments) {
-    any shape in shapes.find(old figure, kind) { not is_wide(shape.corners(old figure), 30) }
+    (kind is :squares and shapes.has_near_square(old figure))
+      or any shape in shapes.find(old figure, kind) { not is_wide(shape.corners(old figure), 30) }
   }
 
   if not is_clear(figure) { return none }
+  if kind is :squares and shapes.has_near_square(figure) { return none }
   answers = shapes.find(figure, kind)
   if not answers.all(shape => is_visible(figure, shape)) { return none }
   Puzzle { figure, kind, answers }

@@ -1,6 +1,6 @@
 import ./geometry { Segment }
 import ./model
-import ./sketch { flag, line, pentagram, polygon, square_at, triangle_grid }
+import ./sketch { flag, line, oblong, pentagram, polygon, square_at, triangle_grid }
 
 fn total(pieces: [Segment], kind: Kind) -> Int? { (try Puzzle.of(Figure.of(pieces), kind)).total() }
 
@@ -44,6 +44,23 @@ test "a counted shape is at least 30 wide, however long it is" {
 
 test "a small shape that isn't counted does no harm" {
   expect total(square_at(0, 0, 29), :triangles) == 0
+}
+
+test "a near square gets a figure rejected, but only when squares are counted" {
+  x = each(646..=650)
+  pieces = square_at(0, 0, 720) + [line(x, 0, x, 720)]
+  expect total(pieces, :squares) == if x < 648 { 1 } else { none }
+  expect total(pieces, :triangles) == 0
+}
+
+test "a near square is rejected even if it's smaller than a counted square may be" {
+  expect total(oblong(18, 20), :squares) is none
+  expect total(oblong(18, 21), :squares) == 0
+}
+
+test "an outline with a gap, or without right angles, rejects nothing" {
+  expect total(square_at(0, 0, 720) + [line(660, 0, 660, 702)], :squares) == 1
+  expect total(square_at(0, 0, 720) + [line(660, 0, 661, 720)], :squares) == 1
 }
 
 // Few lines, so that both answers are common. Floats can't settle a tie, so those are skipped.

@@ -24,6 +24,7 @@ test "the model agrees with what's made, and finds it legible" {
   expect found.size == total
   expect model.closest_miss(lines) >= 18.0 - 1e-9
   expect found.all(corners => model.width(corners) >= 30.0 - 1e-9)
+  if style.kind is :squares { expect model.near_squares(lines) == [] }
 }
 
 test "a seed repeats its figure, and other seeds mostly give others" {

@@ -18,3 +18,7 @@ test "$(cksum < puzzle.lines)" = "2151552882 296"
 
 "$PROGRAM" key --shape squares --total 40 > squares.svg
 test "$(grep -c 'class="thumbnail"' squares.svg)" = 40
+
+# The rule on near squares leaves a key for triangles as it was, to the byte, even in this frame.
+"$PROGRAM" key --frame square -n 44 -s 3 -o triangles.svg
+test "$(cksum < triangles.svg)" = "644294949 22182"

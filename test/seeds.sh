@@ -32,7 +32,7 @@ pin() {
 pin 4156968508 draw_totals --frame triangle
 pin 3011888853 draw_totals --frame square
 pin 4154046877 draw_totals --frame hexagon
-pin 1048949839 draw_totals --shape squares
+pin 145126060 draw_totals --shape squares
 
 # The defaults are part of a published puzzle too.
 pin 1089805903 draw
@@ -46,12 +46,19 @@ pin 567912879 draw --seed -9223372036854775808 --shape squares
 # The first of these is only reached by giving up the symmetry. largest.sh pins a missed total.
 pin 1641548104 draw --total 401 --frame square
 pin 2353152500 draw --total 149 --frame hexagon
-pin 2356164422 draw --total 149 --shape squares
+pin 25696851 draw --total 149 --shape squares
 
 # In these, tidying passes over a figure that's nearer to the total than its attempt had got.
 pin 1853764921 draw --total 58 --seed 4
 pin 2763039999 draw --total 44 --seed 3 --frame square
 pin 553501869 draw --total 65 --frame hexagon
 pin 4171446509 draw --total 28 --seed 3 --shape squares
+
+# These are other figures than they'd be if near squares were allowed.
+pin 1029108414 draw --total 9 --seed 2 --shape squares
+pin 358594889 draw --total 29 --seed 1 --shape squares
+pin 3086454999 draw --total 9 --seed 3 --shape squares
+pin 724402229 draw --total 120 --seed 3 --shape squares
+pin 3222992100 draw --total 200 --seed 1 --shape squares
 
 exit $failed
