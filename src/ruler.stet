@@ -82,6 +82,34 @@ pub spec fn is_square(p: Vector, q: Vector, r: Vector, s: Vector) -> Bool {
     and first.length_squared() == last.length_squared()
 }
 
+// Whether these are the corners of an oblong that could pass for a square, in order either way.
+pub spec fn form_near_square(p: Point, q: Point, r: Point, s: Point) -> Bool {
+  is_near_square(
+    enlarged(p, q.scale * r.scale * s.scale),
+    enlarged(q, p.scale * r.scale * s.scale),
+    enlarged(r, p.scale * q.scale * s.scale),
+    enlarged(s, p.scale * q.scale * r.scale),
+  )
+}
+
+pub spec fn is_near_square(p: Vector, q: Vector, r: Vector, s: Vector) -> Bool {
+  opaque
+  is_rectangle(p, q, r, s)
+    and are_nearly_equal(q.minus(p).length_squared(), s.minus(p).length_squared())
+}
+
+// A rectangle is a parallelogram with a right angle, so it's a square or an oblong.
+pub spec fn is_rectangle(p: Vector, q: Vector, r: Vector, s: Vector) -> Bool {
+  (first, last) = (q.minus(p), s.minus(p))
+  not first.is_zero() and not last.is_zero() and r.minus(s) == first and first.dot(last) == 0
+}
+
+// Whether two lengths differ, but each is at least nine tenths of the other, given their squares.
+pub spec fn are_nearly_equal(m: Int, n: Int) -> Bool {
+  opaque
+  m != n and 10 * 10 * m >= 9 * 9 * n and 10 * 10 * n >= 9 * 9 * m
+}
+
 // Whether the shape with these corners is at least this wide. A square's width is its side.
 pub spec fn is_wide(corners: [Point], width: Int) -> Bool {
   opaque

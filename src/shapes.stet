@@ -1,8 +1,10 @@
 // Finds the shapes in a figure. A shape is known by the segments that its sides lie on, so it makes
 // no difference how many smaller regions it's cut into.
 import ./figure { Figure, are_linked }
-import ./geometry { Point, Segment, is_on, runs_along, stays_on }
-import ./ruler { direction, enlarged, form_square, form_triangle, place }
+import ./geometry { Point, Segment, extent, is_on, runs_along, stays_on }
+import ./ruler {
+  are_nearly_equal, direction, enlarged, form_near_square, form_square, form_triangle, place,
+}
 import ./vector {
   Vector, both_parallel, has_length, not_both_ways, parallel, perpendicular, splits_lengths,
 }
@@ -231,6 +233,15 @@ spec fn has_squares_before(
   }
 }
 
+// Whether a and b are opposite sides of a near square, and c and d are the other two.
+spec fn make_near_square(a: Segment, b: Segment, c: Segment, d: Segment) -> Bool {
+  opaque
+  a.is_parallel_to(b)
+    and is_rung(a, b, c)
+    and is_rung(a, b, d)
+    and are_almost_equally_apart(a, b, c, d)
+}
+
 // Whether some oblong, of any size or tilt, could pass for a square.
 pub fn has_near_square(figure: Figure) -> Bool {
   lines = figure.segments
@@ -264,13 +275,21 @@ fn ladder_has_near_square(rail: Segment, other_rail: Segment, rungs: [Segment]) 
   false
 }
 
-// Whether the gap between the parallel segments a and b differs from that between c and d, but the
-// narrower is at least nine tenths of the wider.
+// Whether the parallel segments a and b are almost as far apart as c and d, but not exactly.
 fn are_almost_equally_apart(a: Segment, b: Segment, c: Segment, d: Segment) -> Bool {
-  (width, height) = (a.offset(b.start.point()), c.offset(d.start.point()))
+  claim never panics
 
-  // These are the gaps' squares, on one scale. A hundred times either may not fit in an Int.
-  across = i128(width * width) * c.length_squared()
-  down = i128(height * height) * a.length_squared()
-  across != down and 100 * min(across, down) >= 81 * max(across, down)
+  (width, height) = (a.offset(b.start.point()), c.offset(d.start.point()))
+  differ_slightly(width * width, a.length_squared(), height * height, c.length_squared())
+}
+
+type LengthSquared = Int where 0 <= it <= 2 * extent * extent
+
+// m / m_scale and n / n_scale are the squares of two lengths, so nine tenths becomes 81 hundredths.
+fn differ_slightly(m: Int, m_scale: LengthSquared, n: Int, n_scale: LengthSquared) -> Bool {
+  claim never panics
+  claim result == are_nearly_equal_ratios(m, m_scale, n, n_scale)
+
+  (left, right) = (i128(m) * n_scale, i128(n) * m_scale)
+  left != right and 100 * min(left, right) >= 81 * max(left, right)
 }

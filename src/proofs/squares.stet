@@ -1,4 +1,4 @@
-// Shows that the search's test for a square agrees with a reader, who sees one as four corners.
+// Shows that the tests for a square and a near square agree with a reader, who sees four corners.
 part of shapes
 
 // Whether a and b are opposite sides of a shape whose corners are p, q, r and s, and c and d are
@@ -19,7 +19,7 @@ spec fn meet_at(
     and (d.has(s) and a.has(s))
 }
 
-// Four segments that meet at four corners pass the test just when those corners form a square.
+// Four segments that meet at four corners pass each test just when those corners form its shape.
 pub proof fn square_test_is_right(
   a: Segment,
   b: Segment,
@@ -32,6 +32,7 @@ pub proof fn square_test_is_right(
 ) {
   require meet_at(a, b, c, d, p, q, r, s)
   claim make_square(a, b, c, d) == form_square(p, q, r, s)
+  claim make_near_square(a, b, c, d) == form_near_square(p, q, r, s)
 
   spec zoom = p.scale * q.scale * r.scale * s.scale
   stays_on(a, p, q.scale * r.scale * s.scale, zoom)
@@ -47,12 +48,13 @@ pub proof fn square_test_is_right(
   spec big_q = enlarged(q, p.scale * r.scale * s.scale)
   spec big_r = enlarged(r, p.scale * q.scale * s.scale)
   spec big_s = enlarged(s, p.scale * q.scale * r.scale)
-  if form_square(p, q, r, s) {
-    square_has_right_angles(a, b, c, d, big_p, big_q, big_r, big_s, zoom)
+  if form_square(p, q, r, s) or form_near_square(p, q, r, s) {
+    ruler.both_are_rectangles(big_p, big_q, big_r, big_s)
+    rectangle_has_right_angles(a, b, c, d, big_p, big_q, big_r, big_s, zoom)
   }
 
   if are_at_right_angles(a, b, c, d) {
-    oblong_is_square(a, b, c, d, big_p, big_q, big_r, big_s, zoom)
+    gaps_decide_shape(a, b, c, d, big_p, big_q, big_r, big_s, zoom)
     rung_meets(a, c, p)
     rung_meets(b, c, q)
     rung_meets(b, d, r)
@@ -73,7 +75,7 @@ proof fn rung_meets(rail: Segment, rung: Segment, corner: Point) {
   if rail.dot(rung) == 0 { not_both_ways(direction(rail), direction(rung)) }
 }
 
-proof fn square_has_right_angles(
+proof fn rectangle_has_right_angles(
   a: Segment,
   b: Segment,
   c: Segment,
@@ -86,7 +88,7 @@ proof fn square_has_right_angles(
 ) {
   require is_on(a, p, zoom), is_on(c, p, zoom), is_on(c, q, zoom), is_on(b, q, zoom)
   require is_on(b, r, zoom), is_on(d, r, zoom), is_on(d, s, zoom), is_on(a, s, zoom)
-  require ruler.is_square(p, q, r, s)
+  require ruler.is_rectangle(p, q, r, s)
   claim are_at_right_angles(a, b, c, d)
 
   runs_along(b, q, r, zoom)
@@ -98,7 +100,7 @@ proof fn square_has_right_angles(
   parallel(direction(d), q.minus(p), direction(a))
 }
 
-proof fn oblong_is_square(
+proof fn gaps_decide_shape(
   a: Segment,
   b: Segment,
   c: Segment,
@@ -113,6 +115,7 @@ proof fn oblong_is_square(
   require is_on(b, r, zoom), is_on(d, r, zoom), is_on(d, s, zoom), is_on(a, s, zoom)
   require zoom > 0, are_at_right_angles(a, b, c, d)
   claim are_equally_apart(a, b, c, d) == ruler.is_square(p, q, r, s)
+  claim are_almost_equally_apart(a, b, c, d) == ruler.is_near_square(p, q, r, s)
 
   runs_along(a, p, s, zoom)
   runs_along(b, q, r, zoom)
@@ -128,10 +131,11 @@ proof fn oblong_is_square(
   if not s.minus(p).is_zero() { parallel(direction(a), s.minus(p), q.minus(p)) }
   prove q.minus(p).dot(s.minus(p)) == 0
 
-  // It's an oblong, whose sides are as long as the two gaps are wide.
+  // It's a rectangle, whose sides are as long as the two gaps are wide.
   side_is_gap(a, b, p, q, zoom)
   side_is_gap(c, d, p, s, zoom)
   equal_gaps(a, b, c, d, q.minus(p).length_squared(), s.minus(p).length_squared(), zoom)
+  nearly_equal_gaps(a, b, c, d, q.minus(p).length_squared(), s.minus(p).length_squared(), zoom)
 }
 
 // Whether a and b are the square root of `squared` apart, when the figure is enlarged by `zoom`.
@@ -156,6 +160,24 @@ proof fn equal_gaps(
   spec width = a.offset(b.start.point())
   spec height = c.offset(d.start.point())
   compare_gaps(width, a.length_squared(), across, height, c.length_squared(), down, zoom)
+}
+
+proof fn nearly_equal_gaps(
+  a: Segment,
+  b: Segment,
+  c: Segment,
+  d: Segment,
+  across: Int,
+  down: Int,
+  zoom: Int,
+) {
+  require zoom > 0, are_apart(a, b, across, zoom), are_apart(c, d, down, zoom)
+  claim are_almost_equally_apart(a, b, c, d) == are_nearly_equal(across, down)
+  claim if are_nearly_equal(across, down) { across > 0 and down > 0 }
+
+  spec width = a.offset(b.start.point())
+  spec height = c.offset(d.start.point())
+  compare_near_gaps(width, a.length_squared(), across, height, c.length_squared(), down, zoom)
 }
 
 // A side that goes straight across from a to b is as long as they're apart.
@@ -192,6 +214,38 @@ proof fn compare_gaps(
 
   spec zoomed = zoom * zoom
   multiply_both_sides(width * width * zoomed, rail * across, rung)
+}
+
+// This is opaque for the same reason as `are_equal_ratios`.
+spec fn are_nearly_equal_ratios(m: Int, m_scale: Int, n: Int, n_scale: Int) -> Bool {
+  opaque
+  are_nearly_equal(m * n_scale, n * m_scale)
+}
+
+proof fn compare_near_gaps(
+  width: Int,
+  rail: Int,
+  across: Int,
+  height: Int,
+  rung: Int,
+  down: Int,
+  zoom: Int,
+) {
+  require rail > 0, rung > 0, zoom > 0
+  require (width * zoom) * (width * zoom) == rail * across,
+    (height * zoom) * (height * zoom) == rung * down
+  claim are_nearly_equal_ratios(width * width, rail, height * height, rung)
+    == are_nearly_equal(across, down)
+
+  stay_nearly_equal(width * width * rung, height * height * rail, zoom * zoom)
+  stay_nearly_equal(across, down, rail * rung)
+  prove width * width * rung * (zoom * zoom) == across * (rail * rung)
+  prove height * height * rail * (zoom * zoom) == down * (rail * rung)
+}
+
+proof fn stay_nearly_equal(m: Int, n: Int, factor: Int) {
+  require factor > 0
+  claim are_nearly_equal(m * factor, n * factor) == are_nearly_equal(m, n)
 }
 
 proof fn product_fits(offset: Int, squared: Int, length_squared: Int) {
