@@ -2,7 +2,7 @@
 import ./figure { Figure }
 import ./legibility { has_no_near_miss, is_clear, is_visible }
 import ./ruler { is_wide }
-import ./shapes { Kind, Shape }
+import ./shapes { Kind, Shape, has_near_square, shows_near_square }
 
 pub type Puzzle {
   pub readonly figure: Figure,
@@ -15,6 +15,7 @@ pub type Puzzle {
   claim has_no_near_miss(@figure.segments)
   claim every shape in @answers { is_visible(@figure, shape) }
   claim every shape in @answers { is_wide(shape.corners(@figure), 30) }
+  claim if @kind is :squares { not shows_near_square(@figure.segments) }
 
 // Returns none if lines almost meet, a shape of this kind is too small to see, or squares are
 // counted and an oblong could pass for one.
@@ -23,12 +24,12 @@ pub fn Puzzle.of(take figure: Figure, kind: Kind) -> Puzzle? {
 
   // Nothing else gets a figure rejected.
   claim if result is none and has_no_near_miss((old figure).segments) {
-    (kind is :squares and shapes.has_near_square(old figure))
+    (kind is :squares and shows_near_square((old figure).segments))
       or any shape in shapes.find(old figure, kind) { not is_wide(shape.corners(old figure), 30) }
   }
 
   if not is_clear(figure) { return none }
-  if kind is :squares and shapes.has_near_square(figure) { return none }
+  if kind is :squares and has_near_square(figure) { return none }
   answers = shapes.find(figure, kind)
   if not answers.all(shape => is_visible(figure, shape)) { return none }
   Puzzle { figure, kind, answers }

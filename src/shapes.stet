@@ -9,7 +9,7 @@ import ./vector {
   Vector, both_parallel, has_length, not_both_ways, parallel, perpendicular, splits_lengths,
 }
 
-part proofs/shapes, proofs/squares, proofs/counting
+part proofs/shapes, proofs/squares, proofs/counting, proofs/near_squares
 
 pub table Kind | singular: Str {
   triangles    | "triangle"
@@ -242,10 +242,36 @@ spec fn make_near_square(a: Segment, b: Segment, c: Segment, d: Segment) -> Bool
     and are_almost_equally_apart(a, b, c, d)
 }
 
+// Whether a reader can point to the corners of a near square, and follow the ink all around it.
+pub spec fn shows_near_square(lines: [Segment]) -> Bool {
+  opaque
+  any p: Point {
+    any q: Point {
+      any r: Point {
+        any s: Point { trace_near_square(lines, p, q, r, s) }
+      }
+    }
+  }
+}
+
+spec fn trace_near_square(lines: [Segment], p: Point, q: Point, r: Point, s: Point) -> Bool {
+  form_near_square(p, q, r, s)
+    and are_linked(lines, p, q)
+    and are_linked(lines, q, r)
+    and are_linked(lines, r, s)
+    and are_linked(lines, s, p)
+}
+
 // Whether some oblong, of any size or tilt, could pass for a square.
 pub fn has_near_square(figure: Figure) -> Bool {
+  claim result == shows_near_square(figure.segments)
+
   lines = figure.segments
+  proof first_sides_decide(lines)
   for at, rail in lines {
+    invariant every before in 0..at { not starts_near_square(lines, before) }
+
+    prove starts_near_square(lines, at) == is_side_of_near_square(rail, lines[at + 1..])
     if borders_near_square(rail, lines[at + 1..]) { return true }
   }
 
@@ -254,20 +280,37 @@ pub fn has_near_square(figure: Figure) -> Bool {
 
 // Whether `rail` and three of the others make a near square.
 fn borders_near_square(rail: Segment, others: [Segment]) -> Bool {
+  claim result == is_side_of_near_square(rail, others)
+
   rungs = others.filter(line => rail.dot(line) == 0 and meet(rail, line))
-  for other_rail in others {
+  for at, other_rail in others {
+    invariant every b in others[..at] { not are_opposite_sides(rail, b, others) }
+
     if not rail.is_parallel_to(other_rail) { continue }
     common = rungs.filter(rung => meet(other_rail, rung))
+    proof only_rungs_matter(rail, other_rail, others, common)
     if ladder_has_near_square(rail, other_rail, common) { return true }
   }
 
   false
 }
 
-// The rungs all cross both rails at a right angle.
 fn ladder_has_near_square(rail: Segment, other_rail: Segment, rungs: [Segment]) -> Bool {
+  proved require rail.is_parallel_to(other_rail)
+  proved require every rung in rungs { is_rung(rail, other_rail, rung) }
+  claim result == are_opposite_sides(rail, other_rail, rungs)
+
+  proof each_pair_once_is_enough(rail, other_rail, rungs)
   for c in 0..rungs.size {
+    invariant every i in 0..c {
+      every j in i + 1..rungs.size { not make_near_square(rail, other_rail, rungs[i], rungs[j]) }
+    }
+
     for d in c + 1..rungs.size {
+      invariant every j in c + 1..d { not make_near_square(rail, other_rail, rungs[c], rungs[j]) }
+
+      prove make_near_square(rail, other_rail, rungs[c], rungs[d])
+        == are_almost_equally_apart(rail, other_rail, rungs[c], rungs[d])
       if are_almost_equally_apart(rail, other_rail, rungs[c], rungs[d]) { return true }
     }
   }

@@ -29,3 +29,21 @@ pub proof fn both_are_rectangles(p: Vector, q: Vector, r: Vector, s: Vector) {
 
   vector.has_length(q.minus(p))
 }
+
+pub proof fn near_square_is_symmetric(p: Point, q: Point, r: Point, s: Point) {
+  require form_near_square(p, q, r, s)
+  claim form_near_square(q, r, s, p) and form_near_square(s, r, q, p) and not p.is_at(s)
+
+  stay_apart(p, s, q.scale * r.scale)
+  near_square_turns_and_flips(
+    enlarged(p, q.scale * r.scale * s.scale),
+    enlarged(q, p.scale * r.scale * s.scale),
+    enlarged(r, p.scale * q.scale * s.scale),
+    enlarged(s, p.scale * q.scale * r.scale),
+  )
+}
+
+proof fn near_square_turns_and_flips(p: Vector, q: Vector, r: Vector, s: Vector) {
+  require is_near_square(p, q, r, s)
+  claim is_near_square(q, r, s, p) and is_near_square(s, r, q, p) and p != s
+}
