@@ -269,9 +269,6 @@ pub fn has_near_square(figure: Figure) -> Bool {
   lines = figure.segments
   proof first_sides_decide(lines)
   for at, rail in lines {
-    invariant every before in 0..at { not starts_near_square(lines, before) }
-
-    prove starts_near_square(lines, at) == is_side_of_near_square(rail, lines[at + 1..])
     if borders_near_square(rail, lines[at + 1..]) { return true }
   }
 

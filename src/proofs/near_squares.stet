@@ -61,24 +61,18 @@ proof fn no_near_square_is_missed(lines: [Segment], p: Point, q: Point, r: Point
   near_square_turns(lines[a], lines[b], lines[c], lines[d])
   near_square_turns(lines[c], lines[d], lines[b], lines[a])
   near_square_turns(lines[b], lines[a], lines[d], lines[c])
-  prove a != b and a != c and a != d and b != c and b != d and c != d
 
   // One of the four sides comes before the other three.
   starts_if_first(lines, a, b, c, d)
-  starts_if_first(lines, c, d, b, a)
-  starts_if_first(lines, b, a, d, c)
-  starts_if_first(lines, d, c, a, b)
+  starts_if_first(lines, c, d, b, a)  // After a quarter turn.
+  starts_if_first(lines, b, a, d, c)  // After a half turn.
+  starts_if_first(lines, d, c, a, b)  // After three quarters.
 }
 
 proof fn starts_if_first(lines: [Segment], a: Int, b: Int, c: Int, d: Int) {
   require 0 <= a < lines.size, 0 <= b < lines.size, 0 <= c < lines.size, 0 <= d < lines.size
   require make_near_square(lines[a], lines[b], lines[c], lines[d])
   claim if a < b and a < c and a < d { starts_near_square(lines, a) }
-
-  if a < b and a < c and a < d {
-    spec later = lines[a + 1..]
-    prove make_near_square(lines[a], later[b - a - 1], later[c - a - 1], later[d - a - 1])
-  }
 }
 
 proof fn no_near_square_is_invented(
@@ -91,7 +85,6 @@ proof fn no_near_square_is_invented(
   require make_near_square(a, b, c, d), lines.has(a), lines.has(b), lines.has(c), lines.has(d)
   claim shows_near_square(lines)
 
-  has_four_corners(a, b, c, d)
   if a.crossing(c) is some(p)
       and b.crossing(c) is some(q)
       and b.crossing(d) is some(r)
@@ -108,14 +101,6 @@ proof fn only_rungs_matter(a: Segment, b: Segment, lines: [Segment], rungs: [Seg
   }
 
   claim are_opposite_sides(a, b, rungs) == are_opposite_sides(a, b, lines)
-
-  prove every c in lines {
-    every d in lines {
-      if make_near_square(a, b, c, d) { rungs.has(c) and rungs.has(d) }
-    }
-  } by {
-    has_four_corners(a, b, c, d)
-  }
 }
 
 proof fn each_pair_once_is_enough(a: Segment, b: Segment, rungs: [Segment]) {

@@ -26,15 +26,12 @@ pub proof fn turns_and_flips(p: Vector, q: Vector, r: Vector, s: Vector) {
 pub proof fn both_are_rectangles(p: Vector, q: Vector, r: Vector, s: Vector) {
   require is_square(p, q, r, s) or is_near_square(p, q, r, s)
   claim is_rectangle(p, q, r, s)
-
-  vector.has_length(q.minus(p))
 }
 
 pub proof fn near_square_is_symmetric(p: Point, q: Point, r: Point, s: Point) {
   require form_near_square(p, q, r, s)
   claim form_near_square(q, r, s, p) and form_near_square(s, r, q, p) and not p.is_at(s)
 
-  stay_apart(p, s, q.scale * r.scale)
   near_square_turns_and_flips(
     enlarged(p, q.scale * r.scale * s.scale),
     enlarged(q, p.scale * r.scale * s.scale),

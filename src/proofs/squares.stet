@@ -59,8 +59,6 @@ pub proof fn square_test_is_right(
     rung_meets(b, c, q)
     rung_meets(b, d, r)
     rung_meets(a, d, s)
-    parallel(direction(a), direction(b), direction(c))
-    parallel(direction(a), direction(b), direction(d))
   }
 }
 
@@ -91,7 +89,6 @@ proof fn rectangle_has_right_angles(
   require ruler.is_rectangle(p, q, r, s)
   claim are_at_right_angles(a, b, c, d)
 
-  runs_along(b, q, r, zoom)
   both_parallel(direction(a), direction(b), s.minus(p))
   prove a.cross(b) == 0
   parallel(direction(a), s.minus(p), q.minus(p))
@@ -239,8 +236,6 @@ proof fn compare_near_gaps(
 
   stay_nearly_equal(width * width * rung, height * height * rail, zoom * zoom)
   stay_nearly_equal(across, down, rail * rung)
-  prove width * width * rung * (zoom * zoom) == across * (rail * rung)
-  prove height * height * rail * (zoom * zoom) == down * (rail * rung)
 }
 
 proof fn stay_nearly_equal(m: Int, n: Int, factor: Int) {
