@@ -11,6 +11,11 @@ Build it with `stet release -o out/how-many`. Then:
 
 Give `puzzle` and `key` the same options, and they draw the same figure.
 
+A puzzle about squares has no oblong that could pass for one: each oblong's short side is less than
+nine tenths of its long side, which is proved. **A square puzzle that was made before this rule
+(January 2027) has to be made again, along with its key,** since its options may now give another
+figure. Triangle puzzles and their keys haven't changed.
+
 | Option | What it chooses | Default |
 |-|-|-|
 | `--shape` | `triangles` or `squares` | `triangles` |
@@ -19,14 +24,16 @@ Give `puzzle` and `key` the same options, and they draw the same figure.
 | `-s`, `--seed` | which figure to make | 1 |
 | `-o`, `--out` | the file to save | standard output |
 
-Totals up to 200 take about a second at most. One that no figure can hold takes up to half a minute.
+Totals up to 200 take a second or two at most. One that no figure can hold takes up to a minute.
+The most squares that the search finds is about 1,300, as measured with seeds 1 to 3.
 
 It exits with 0 if the figure has the requested total, and with 1 if it wrote the nearest that it
 found. 2 means a wrong option, and 3 that the file couldn't be saved.
 
 ## What's proved
-src/ruler.stet says what a triangle, a square, a distance, an angle and a width are, and what it is
-to lie on a segment. The program runs none of it, and its own formulas are proved to agree with it.
+src/ruler.stet says what a triangle, a square, a near square, a distance, an angle and a width are,
+and what it is to lie on a segment. The program runs none of it, and its own formulas are proved to
+agree with it.
 
 **The count**
 - Crossings are exact. Two segments that aren't parallel are found to cross just when they share a
@@ -42,6 +49,9 @@ else does. A sheet can only be drawn from a figure that has passed.
 - A line comes within less than 18 of a crossing, or of another line's end, without touching it.
 - Two lines meet at a slope of less than 1 in 6.
 - A counted triangle is less than 30 wide in some direction, or a counted square's side is under 30.
+- Squares are counted, and a reader can point to the corners of a near square, at any size or tilt,
+  with each side on a merged segment. That's an oblong whose short side is at least nine tenths of
+  its long side.
 
 **The key, the search and the command**
 - The key's layout has one place for each counted shape, and as many places as the total. No two of
@@ -61,11 +71,13 @@ Some arithmetic and indexes are checked at run time, as is that a bare frame is 
   shapes can be seen. They estimate how wide words are in DejaVu Sans, which is wider than the fonts
   that the sheets ask for, and use no real viewer.
 - The sizes that shapes are grouped by, and that each heading is true of the thumbnails under it.
-- That the same options keep their figure. Scripts pin about 90, of both shapes and in every frame.
-  A change that moved only other figures would get past them.
-- That the search reaches a total (each from 1 to 60, in every frame), that it uses the shape and
-  frame that were asked for, and the message for a miss.
+- That the same options keep their figure. Scripts pin about 100, of both shapes and in every frame,
+  and a slow one pins 600 square puzzles. A change that moved only others would get past them.
+- That the search reaches a total (each from 1 to 60 in every frame, and each from 1 to 200 for
+  squares with seeds 1 to 3), that it uses the shape and frame that were asked for, and the message
+  for a miss.
 - The whole count from loose pieces to shapes, in one go, against well-known puzzles and a slow
-  model that merges nothing and looks for corners.
+  model that merges nothing and looks for corners. It looks for near squares too.
 
-`slow/largest.sh` tries the largest totals, and is run by hand.
+Two scripts are run by hand: `slow/largest.sh` tries the largest totals, and `slow/squares.sh` the
+totals of squares up to 200.
