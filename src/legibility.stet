@@ -64,10 +64,9 @@ fn is_clear_at(lines: [Segment], point: Point) -> Bool {
 pub fn is_clear(figure: Figure) -> Bool {
   claim result == has_no_near_miss(figure.segments)
 
-  // The newest lines come last, and a near miss is likeliest there, so this finds it sooner.
   lines = figure.segments
-  for at, a in reverse lines {
-    invariant every j in at..lines.size {
+  for at, a in lines {
+    invariant every j in 0..at {
       ends_plainly(lines, lines[j]) and every i in 0..j { cross_plainly(lines, lines[j], lines[i]) }
     }
 
