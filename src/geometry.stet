@@ -156,11 +156,18 @@ pub fn Segment.is_line_within(self, distance: Coordinate, point: Point) -> Bool 
   squared(@offset(point)) < squared(distance * point.scale) * @length_squared()
 }
 
+// No segment is longer than this.
+const max_length = extent * 3 / 2
+
 // Whether the point is less than `distance` from some point of this segment.
 pub fn Segment.is_within(self, distance: Coordinate, point: Point) -> Bool {
   claim result == comes_within(self, distance, point)
 
   proof nearest_point_decides(self, distance, point)
+  proof far_by_any_length(@offset(point), distance * point.scale, @length_squared())
+
+  // This rules out most points, and is quicker than the exact test that follows it.
+  if @offset(point).abs() >= distance * point.scale * max_length { return false }
   if not @is_line_within(distance, point) { return false }
   along = @dx() * (point.x - @start.x * point.scale) + @dy() * (point.y - @start.y * point.scale)
   prove along == foot(self, point).part

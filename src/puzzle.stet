@@ -28,8 +28,8 @@ pub fn Puzzle.of(take figure: Figure, kind: Kind) -> Puzzle? {
       or any shape in shapes.find(old figure, kind) { not is_wide(shape.corners(old figure), 30) }
   }
 
-  if not is_clear(figure) { return none }
   if kind is :squares and has_near_square(figure) { return none }
+  if not is_clear(figure) { return none }
   answers = shapes.find(figure, kind)
   if not answers.all(shape => is_visible(figure, shape)) { return none }
   Puzzle { figure, kind, answers }

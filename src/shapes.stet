@@ -200,6 +200,7 @@ fn squares(figure: Figure) -> List<Shape> {
         for d in c + 1..lines.size {
           invariant has_squares_before(found, lines, a, b, c, d)
 
+          if lines[a].dot(lines[d]) != 0 { continue }  // This is the quickest part of `is_rung`.
           if are_equally_apart(lines[a], lines[b], lines[c], lines[d])
               and is_rung(lines[a], lines[b], lines[d]) {
             found.push(:square(a, b, c, d))

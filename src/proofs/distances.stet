@@ -130,6 +130,11 @@ proof fn nearest_point_decides(line: Segment, distance: Coordinate, point: Point
   }
 }
 
+proof fn far_by_any_length(offset: Int, reach: Int, length_squared: Int) {
+  require reach >= 0, length_squared <= max_length * max_length
+  claim if offset.abs() >= reach * max_length { offset * offset >= reach * reach * length_squared }
+}
+
 proof fn comes_near_at(line: Segment, share: Share, distance: Int, point: Point) {
   require share.is_proper(), is_near(line, share, distance, point)
   claim comes_within(line, distance, point)
