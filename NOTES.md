@@ -1,5 +1,11 @@
 # Notes
 
+## Open question
+- Should the limit on a file be 5,000 pieces, and not 5,000 points? A mesh of zigzags that's drawn
+  with 2,888 points has 2,812 segments, so `lines` prints 5,624 points, and the limit clashes with
+  rule 12. For now the rule wins, on just those files: one that's over the limit is still taken if
+  it has at most 5,000 lines, is byte for byte what `lines` prints, and its figure isn't rejected.
+
 ## Rules that must always hold
 1. No reader can find a triangle or a square in the figure that the key missed, even one that's
    tilted, is made of smaller regions, or has a side that was drawn in several pieces.
@@ -13,29 +19,47 @@
 8. In a puzzle about squares, every oblong that a reader can trace has a short side of less than
    nine tenths of its long side.
 9. No figure is rejected for a reason that these notes don't give.
+10. My own figure is counted and shown exactly as I drew it, only moved and enlarged, or else it's
+    refused. No line is ever nudged, added or dropped.
+11. All that's promised of a seeded figure's count, key and legibility holds for mine.
+12. What `lines` prints, read back by `--figure` for the same shape, is accepted and has the same
+    lines and shapes.
 
 ## Other rules
-- The frame is part of the figure, and counts if it's the shape that's asked for. Squares count at
-  any tilt, and an oblong never does.
+- A seeded figure's frame is part of it, and counts if it's the shape that's asked for. Squares
+  count at any tilt, and an oblong never does.
 - An oblong has four right angles and sides that are drawn all the way, and isn't a square. It's a
   near square if its short side is at least nine tenths of its long side, compared exactly. When
   squares are counted, one rejects its figure wherever a square would be found, even after a miss.
   When triangles are counted, oblongs don't matter.
 - Every total of squares from 1 to 200 is reached with seeds 1 to 3.
-- Lines almost meet if they miss by less than 1/40 of the frame's width, and a shape is too small if
-  it's narrower than 1/24. Those are 2.25 mm and 3.75 mm in a figure that's printed 9 cm wide.
+- Lines almost meet if they miss by less than 18, and a shape is too small if it's narrower than 30,
+  in a frame that's 720 wide or in a file's figure once it's enlarged. Those are 2.25 mm and 3.75 mm
+  if 720 is printed as 9 cm.
 - A shape's width is measured in its narrowest direction, so a long sliver is too small too. Shapes
   of the kind that isn't counted may be smaller.
 - A figure is also rejected if a line ends just short of another or just past it, or if two lines
   meet at a slope of less than 1 in 6, since a slight bend could pass for a straight side.
-- Figures are symmetric, unless the search's first 100 attempts all miss the total.
+- Seeded figures are symmetric, unless the search's first 100 attempts all miss the total.
 - Of two figures that are as near to the total, the one with fewer lines wins, symmetric or not.
 - Size in the key is the number of regions for triangles, and the exact area for squares.
 - The key goes from the smallest size up. Within a group it goes by area, and then as on a page.
-- The puzzle shows its seed, and never its total.
+- The puzzle shows its seed if it has one, and never its total.
 - Two seeds may give the same figure, most often for a small total. The same seed with a nearby
   total may give one that differs by just a line or two.
 - After a miss, the nearest figure that was found is written, with its true total, a message and
   exit code 1.
 - After a miss, the key needs the total that was requested, and not the one that was found.
-- `--out` replaces a file that's there, all or nothing.
+- `--out` replaces a file that's there, all or nothing, even the one that `--figure` names. After
+  exit 2 or 4 it's untouched, and nothing is printed.
+- Accepted files that draw the same ink give the same output, byte for byte.
+- A coordinate is just digits, and may have leading zeros. A comment may be in any encoding. A byte
+  order mark makes a bad line, and so does a carriage return that no line feed follows, even in a
+  comment, where it could hide a stroke.
+- A point counts toward the 5,000 each time it's written. A bad line is reported before that limit.
+- A rejection names the file's lines that have ink in the fault, and not those that only carry the
+  same segment on. It gives a point or a shape's corners, rounded to two decimal places.
+- A file's figure is centered across the puzzle and each thumbnail, at a seeded figure's scale.
+  However tall or flat it is, nothing overlaps or leaves the page. A long heading gets two columns.
+- In `count`, the total has commas as in the key (`1,240 squares`). An area or a group's count has
+  none.
