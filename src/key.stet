@@ -40,6 +40,12 @@ pub fn draw(puzzle: Puzzle, seed: Int) -> Text {
   svg.document(title, layout.width + 2 * margin, top + page.height + margin / 2, banner + [answers])
 }
 
+// The key's total and headings, for a newsletter's text.
+pub fn summary(puzzle: Puzzle) -> Text {
+  rows = sizes.groups(puzzle).map(group => "{label(group.measure)}: {group.shapes.size}\n")
+  puzzle.kind.counted(puzzle.total()) + "\n" + rows.join("")
+}
+
 table grouping(kind: Kind) -> Str {
   :triangles => "They're grouped by how many regions they're made of."
   :squares   => "They're grouped by how much of the frame they cover."

@@ -20,6 +20,7 @@ data Options {
 type Sheet =
   | puzzle  // the figure and its question
   | key     // the total, and a thumbnail of each shape
+  | count   // the total, and how many there are of each size, as text
 
 Options is cli.Cli {
   sheet as "COMMAND",
@@ -67,12 +68,13 @@ fn main() -> u8 {
 
   options = cli.read<Options>("how-many") catch e { return cli.report(e) }
   puzzle = search.make(options.request())
-  picture = match options.sheet {
+  output = match options.sheet {
     :puzzle => question.draw(puzzle, options.seed)
     :key => key.draw(puzzle, options.seed)
+    :count => key.summary(puzzle)
   }
 
-  io.save_or_print(options.out?.path(), add => add(picture)) catch e {
+  io.save_or_print(options.out?.path(), add => add(output)) catch e {
     return report(write_failed, "couldn't write the sheet: {e}")
   }
 

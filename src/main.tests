@@ -124,3 +124,32 @@ test "the key that's saved after a miss has no near square" with scenarios {
     expect reader.thumbnails(saved("key.svg")).size == 1
   })
 }
+
+test "`count` gives the total, and then the key's groups in order" with scenarios {
+  (options, kind) = each(("-n 27 -s 8", Kind.triangles), ("--shape squares -n 27", Kind.squares))
+  with_tool(() => {
+    rows = printed("count {options}").lines().map(row => copy row)
+    captions = reader.captions(printed("key {options}"))
+    expect rows[0] == "27 {kind.name}"
+
+    var total = 0
+    for at, row in rows[1..] {
+      (heading, digits) = row.cut_text(": ")
+      count = digits?.to_int() else panic("no count")
+      expect (captions[4 + 2 * at], captions[5 + 2 * at]) == (heading, kind.counted(count))
+      total += count
+    }
+
+    expect total == 27
+  })
+}
+
+test "`count` reports a miss and saves a file as `key` does" with scenarios {
+  with_tool(() => {
+    message = "how-many: this figure has 1 square, the nearest to 0 that was found\n"
+    expect run_command("count --shape squares -n 0 -o count.txt")
+      == CommandResult { exit_code: 1, stderr: message }
+    expect saved("count.txt") == "1 square\nThe whole frame: 1\n"
+    expect printed("count --frame square -n 0") == "0 triangles\n"
+  })
+}
