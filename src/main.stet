@@ -6,6 +6,7 @@ import ./key
 import ./question
 import ./search { Request, Total }
 import ./shapes { Kind }
+import ./strokes
 
 // Makes a shape-counting puzzle, as SVG. The same options always give the same figure.
 data Options {
@@ -21,6 +22,7 @@ type Sheet =
   | puzzle  // the figure and its question
   | key     // the total, and a thumbnail of each shape
   | count   // the total, and how many there are of each size, as text
+  | lines   // the ends of each line in the figure, as text
 
 Options is cli.Cli {
   sheet as "COMMAND",
@@ -72,6 +74,7 @@ fn main() -> u8 {
     :puzzle => question.draw(puzzle, options.seed)
     :key => key.draw(puzzle, options.seed)
     :count => key.summary(puzzle)
+    :lines => strokes.print(puzzle.figure.segments)
   }
 
   io.save_or_print(options.out?.path(), add => add(output)) catch e {

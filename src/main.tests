@@ -153,3 +153,13 @@ test "`count` reports a miss and saves a file as `key` does" with scenarios {
     expect printed("count --frame square -n 0") == "0 triangles\n"
   })
 }
+
+test "`lines` gives the segments of the puzzle's figure" with scenarios {
+  with_tool(() => {
+    expect printed("lines -n 5")
+      == "0,624 360,0\n0,624 720,624\n180,312 450,156\n270,156 540,312\n360,0 720,624\n"
+
+    missed = run_command("lines -n 0")
+    expect (missed.exit_code, missed.stdout) == (1, "0,624 360,0\n0,624 720,624\n360,0 720,624\n")
+  })
+}
