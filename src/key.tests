@@ -45,9 +45,7 @@ test "each square in the printed figure is shaded in just one thumbnail" {
   })
 }
 
-fn flag_key(kind: Kind) -> Text {
-  draw(Puzzle.of(Figure.of(flag()), kind) else panic("it's legible"), 7)
-}
+fn flag_key(kind: Kind) -> Text { draw(Puzzle.of(Figure.of(flag()), kind), 7) }
 
 test "the key says how many there are of each size" {
   expect reader.captions(flag_key(:triangles))[..10] == [
@@ -135,7 +133,7 @@ test "the page shows each shape in a numbered thumbnail, with none hidden or cut
 test "the smallest shapes that are allowed can be seen in their thumbnails" {
   sliver = polygon([(200, 400), (500, 400), (350, 430)])
   figure = Figure.of(square_at(0, 0, 720) + square_at(100, 100, 30) + sliver)
-  check_page(Puzzle.of(figure, each(Kind.all)) else panic("it's legible"), 1)
+  check_page(Puzzle.of(figure, each(Kind.all)), 1)
 }
 
 fn area(corners: [Place]) -> F64 {
@@ -193,7 +191,7 @@ test "each thumbnail is under a heading that gives its size, and how many have t
 test "a long heading ends before the next one in DejaVu Sans" {
   tilted = polygon([(360, 0), (690, 330), (360, 660), (30, 330)])
   figure = Figure.of(square_at(0, 0, 720) + square_at(0, 0, 480) + tilted)
-  puzzle = Puzzle.of(figure, :squares) else panic("it's legible")
+  puzzle = Puzzle.of(figure, :squares)
   texts = reader.elements(draw(puzzle, 2), "text")
   long = texts.first_where(text => text.contains(">121/288 of the frame<")) else panic("no 121/288")
   next = texts.first_where(text => text.contains(">4/9 of the frame<")) else panic("no 4/9")
@@ -218,5 +216,5 @@ test "every size of square that a board can hold has a heading that fits in one 
     )
   }
 
-  check_page(Puzzle.of(Figure.of(pieces), :squares) else panic("it's legible"), 1)
+  check_page(Puzzle.of(Figure.of(pieces), :squares), 1)
 }

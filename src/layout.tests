@@ -3,12 +3,12 @@ import ./search { Request }
 import ./sketch { flag }
 
 test "small groups share a row, and a large one has rows of its own" {
-  puzzle = Puzzle.of(Figure.of(flag()), :squares) else panic("it's legible")
+  puzzle = Puzzle.of(Figure.of(flag()), :squares)
   squares = arrange(puzzle, 144)
   expect squares.headings.map(heading => (heading.count, heading.x, heading.y))
     == [(4, 0, 0), (1, 672, 0)]
 
-  triangles = arrange(Puzzle.of(puzzle.figure, :triangles) else panic("it's legible"), 144)
+  triangles = arrange(Puzzle.of(puzzle.figure, :triangles), 144)
   expect triangles.headings.map(heading => (heading.count, heading.x, heading.y))
     == [(8, 0, 0), (4, 0, 430), (4, 0, 678)]
   expect triangles.height == 926

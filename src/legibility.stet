@@ -1,4 +1,5 @@
 // Decides whether a reader can trust their eyes. A figure that passes looks like what it is.
+import ./fault { Fault }
 import ./figure { Figure }
 import ./geometry { Point, Segment, extent, is_on, runs_along, stays_on }
 import ./ruler {
@@ -53,16 +54,18 @@ fn is_shallow(a: Segment, b: Segment) -> Bool {
   a.cross(b).abs() * max_run < a.dot(b).abs()
 }
 
-// Whether every line either passes through the point or keeps well away from it.
-fn is_clear_at(lines: [Segment], point: Point) -> Bool {
-  claim result == none_almost_meets(lines, point)
+// Returns none if every line either passes through the point or keeps well away from it.
+fn line_that_misses(lines: [Segment], point: Point) -> Segment? {
+  claim (result is none) == none_almost_meets(lines, point)
+  claim if result is some(line) { lines.has(line) and almost_touches(line, point) }
 
-  lines.all(line => not almost_touches(line, point))
+  lines.first_where(line => almost_touches(line, point))
 }
 
-// Whether all lines either meet exactly or plainly miss.
-pub fn is_clear(figure: Figure) -> Bool {
-  claim result == has_no_near_miss(figure.segments)
+// Returns none if all lines either meet exactly or plainly miss.
+pub fn near_miss(figure: Figure) -> Fault? {
+  claim (result is none) == has_no_near_miss(figure.segments)
+  claim if result is some(found) { found.is_near_miss_in(figure.segments) }
 
   lines = figure.segments
   for at, a in lines {
@@ -70,20 +73,23 @@ pub fn is_clear(figure: Figure) -> Bool {
       ends_plainly(lines, lines[j]) and every i in 0..j { cross_plainly(lines, lines[j], lines[i]) }
     }
 
-    if not is_clear_at(lines, a.start.point()) or not is_clear_at(lines, a.end.point()) {
-      return false
-    }
+    (start, end) = (a.start.point(), a.end.point())
+    if line_that_misses(lines, start) is some(missed) { return :near_end(a, start, missed) }
+    if line_that_misses(lines, end) is some(missed) { return :near_end(a, end, missed) }
 
     for before in 0..at {
       invariant every i in 0..before { cross_plainly(lines, a, lines[i]) }
 
       b = lines[before]
       corner = a.crossing(b) else continue
-      if is_shallow(a, b) or not is_clear_at(lines, corner) { return false }
+      if is_shallow(a, b) { return :shallow(a, b, corner) }
+      if line_that_misses(lines, corner) is some(missed) {
+        return :near_crossing(a, b, corner, missed)
+      }
     }
   }
 
-  true
+  none
 }
 
 // A convex shape is narrowest between one of its sides and the corner that's farthest from it. This

@@ -2,7 +2,10 @@ import ./geometry { Segment }
 import ./model
 import ./sketch { flag, line, oblong, pentagram, polygon, square_at, triangle_grid }
 
-fn total(pieces: [Segment], kind: Kind) -> Int? { (try Puzzle.of(Figure.of(pieces), kind)).total() }
+fn total(pieces: [Segment], kind: Kind) -> Int? {
+  puzzle = Puzzle.of(Figure.of(pieces), kind) catch _ { return none }
+  puzzle.total()
+}
 
 test "well-known puzzles are accepted" {
   expect total(flag(), :triangles) == 16
@@ -69,6 +72,19 @@ test "figures are accepted as the model's ruler says" (pieces: [Segment; 4]) {
   lines = figure.segments
   margins = [model.closest_miss(lines) - 18.0, model.slightest_slope(lines) - 1.0 / 6.0]
     + model.triangles(lines).map(corners => model.width(corners) - 30.0)
-  if margins.any(margin => margin < -1e-9) { expect Puzzle.of(figure, :triangles) is none }
-  if margins.all(margin => margin > 1e-9) { expect Puzzle.of(figure, :triangles) is not none }
+  if margins.any(margin => margin < -1e-9) { expect total(pieces, :triangles) is none }
+  if margins.all(margin => margin > 1e-9) { expect total(pieces, :triangles) is not none }
+}
+
+test "a rejection gives its reason and the segments that make it" {
+  (level, post, bent) = (line(0, 90, 360, 90), line(50, 0, 50, 80), line(360, 90, 720, 99))
+  expect Puzzle.of(Figure.of([level, post]), :triangles) fails :near_end(ending, end, missed)
+    and (ending, end, missed) == (post, post.end.point(), level)
+  expect Puzzle.of(Figure.of([level, bent]), :triangles) fails :shallow(a, b, corner)
+    and (a, b) == (bent, level)
+    and corner.is_at(level.end.point())
+  expect Puzzle.of(Figure.of(square_at(0, 0, 29)), :squares) fails :too_small(sides, _)
+    and sides == square_at(0, 0, 29)
+  expect Puzzle.of(Figure.of(oblong(95, 100)), :squares) fails :near_square(edges, _)
+    and edges == oblong(95, 100)
 }

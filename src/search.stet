@@ -29,10 +29,8 @@ type Outcome { tidied: Draft, nearest: Draft }
 
 // Whether no figure that has been accepted so far in this call is nearer to the total.
 spec fn is_nearest(puzzle: Puzzle, total: Int) -> Bool {
-  every Puzzle.of(_, _) returned accepted {
-    if accepted is some(other) {
-      (puzzle.answers.size - total).abs() <= (other.answers.size - total).abs()
-    }
+  every Puzzle.of(_, _) returned other {
+    (puzzle.answers.size - total).abs() <= (other.answers.size - total).abs()
   }
 }
 
@@ -86,7 +84,8 @@ fn Request.miss(self, draft: Draft) -> Int { (draft.puzzle.total() - @total).abs
 // Returns none if these marks make a figure that has to be rejected.
 fn Request.draft(self, take marks: List<Mark>) -> Draft? {
   figure = Figure.of(@frame.sides() + marks.flat_map(mark => mark.pieces))
-  Draft { puzzle: try Puzzle.of(figure, @kind), marks }
+  puzzle = Puzzle.of(figure, @kind) catch _ { return none }
+  Draft { puzzle, marks }
 }
 
 // Keeps a change that gets no closer too, since it can take two marks to complete a shape.

@@ -75,9 +75,7 @@ pub fn Shape.corners(self, figure: Figure) -> List<Point> {
   claim if is_in(figure, :squares, self) { is_outline(:squares, @sides(figure), result) }
 
   sides = @sides(figure)
-  corners = List.filled_by(sides.size, at => {
-    sides[at].crossing(sides[(at + 1) % sides.size]) else panic("a shape's sides cross")
-  })
+  corners = corners_of(sides)
 
   prove if is_in(figure, :triangles, self) { is_outline(:triangles, sides, corners) } by {
     crossings_form_triangle(sides[0], sides[1], sides[2], corners[0], corners[1], corners[2])
@@ -97,6 +95,17 @@ pub fn Shape.corners(self, figure: Figure) -> List<Point> {
   }
 
   corners
+}
+
+fn corners_of(sides: [Segment]) -> List<Point> {
+  claim result.size == sides.size
+  claim every at in 0..sides.size {
+    sides[at].crossing(sides[(at + 1) % sides.size]) == result[at]
+  }
+
+  List.filled_by(sides.size, at => {
+    sides[at].crossing(sides[(at + 1) % sides.size]) else panic("a shape's sides cross")
+  })
 }
 
 fn meet(a: Segment, b: Segment) -> Bool { a.crossing(b) is not none }
@@ -263,22 +272,39 @@ spec fn trace_near_square(lines: [Segment], p: Point, q: Point, r: Point, s: Poi
     and are_linked(lines, s, p)
 }
 
-// Whether some oblong, of any size or tilt, could pass for a square.
-pub fn has_near_square(figure: Figure) -> Bool {
-  claim result == shows_near_square(figure.segments)
+// Whether the corners form a near square, and each is where one of these sides meets the next.
+pub spec fn is_near_square_in(lines: [Segment], sides: [Segment], corners: [Point]) -> Bool {
+  sides is [a, c, b, d]
+    and corners is [p, q, r, s]
+    and form_near_square(p, q, r, s)
+    and meet_at(a, b, c, d, p, q, r, s)
+    and every side in sides { lines.has(side) }
+}
+
+// Returns the sides and corners of some oblong, of any size or tilt, that could pass for a square.
+pub fn near_square(figure: Figure) -> (List<Segment>, List<Point>)? {
+  claim (result is not none) == shows_near_square(figure.segments)
+  claim if result is some((sides, corners)) { is_near_square_in(figure.segments, sides, corners) }
 
   lines = figure.segments
   proof first_sides_decide(lines)
   for at, rail in lines {
-    if borders_near_square(rail, lines[at + 1..]) { return true }
+    (other_rail, c, d) = rest_of_near_square(rail, lines[at + 1..]) else continue
+    sides: List<Segment> = [rail, c, other_rail, d]
+    corners = corners_of(sides)
+    proof crossings_form_near_square(rail, other_rail, c, d, corners)
+    return (sides, corners)
   }
 
-  false
+  none
 }
 
-// Whether `rail` and three of the others make a near square.
-fn borders_near_square(rail: Segment, others: [Segment]) -> Bool {
-  claim result == is_side_of_near_square(rail, others)
+// Returns three of the others that make a near square with `rail`. The opposite side comes first.
+fn rest_of_near_square(rail: Segment, others: [Segment]) -> (Segment, Segment, Segment)? {
+  claim (result is not none) == is_side_of_near_square(rail, others)
+  claim if result is some((b, c, d)) {
+    make_near_square(rail, b, c, d) and others.has(b) and others.has(c) and others.has(d)
+  }
 
   rungs = others.filter(line => rail.dot(line) == 0 and meet(rail, line))
   for at, other_rail in others {
@@ -287,16 +313,19 @@ fn borders_near_square(rail: Segment, others: [Segment]) -> Bool {
     if not rail.is_parallel_to(other_rail) { continue }
     common = rungs.filter(rung => meet(other_rail, rung))
     proof only_rungs_matter(rail, other_rail, others, common)
-    if ladder_has_near_square(rail, other_rail, common) { return true }
+    if near_square_rungs(rail, other_rail, common) is some((c, d)) { return (other_rail, c, d) }
   }
 
-  false
+  none
 }
 
-fn ladder_has_near_square(rail: Segment, other_rail: Segment, rungs: [Segment]) -> Bool {
+fn near_square_rungs(rail: Segment, other_rail: Segment, rungs: [Segment]) -> (Segment, Segment)? {
   proved require rail.is_parallel_to(other_rail)
   proved require every rung in rungs { is_rung(rail, other_rail, rung) }
-  claim result == are_opposite_sides(rail, other_rail, rungs)
+  claim (result is not none) == are_opposite_sides(rail, other_rail, rungs)
+  claim if result is some((c, d)) {
+    make_near_square(rail, other_rail, c, d) and rungs.has(c) and rungs.has(d)
+  }
 
   proof each_pair_once_is_enough(rail, other_rail, rungs)
   for c in 0..rungs.size {
@@ -309,11 +338,13 @@ fn ladder_has_near_square(rail: Segment, other_rail: Segment, rungs: [Segment]) 
 
       prove make_near_square(rail, other_rail, rungs[c], rungs[d])
         == are_almost_equally_apart(rail, other_rail, rungs[c], rungs[d])
-      if are_almost_equally_apart(rail, other_rail, rungs[c], rungs[d]) { return true }
+      if are_almost_equally_apart(rail, other_rail, rungs[c], rungs[d]) {
+        return (rungs[c], rungs[d])
+      }
     }
   }
 
-  false
+  none
 }
 
 // Whether the parallel segments a and b are almost as far apart as c and d, but not exactly.

@@ -93,7 +93,7 @@ test "the squares on a small board are the model's" (turned: [Stroke; 4], others
 
 // The program's answer, which the model has to agree with.
 fn finds_near_square(pieces: [Segment]) -> Bool {
-  is_found = has_near_square(Figure.of(pieces))
+  is_found = near_square(Figure.of(pieces)) is not none
   expect is_found == not model.near_squares(pieces).is_empty()
   is_found
 }
@@ -166,6 +166,6 @@ test "near squares on a grid at any tilt are found as the model finds them" (bar
       pieces.push(line(pegs[0].0, pegs[0].1, pegs[1].0, pegs[1].1))
     }
 
-    expect has_near_square(Figure.of(pieces)) == not model.near_squares(pieces).is_empty()
+    expect (near_square(Figure.of(pieces)) is none) == model.near_squares(pieces).is_empty()
   }
 }

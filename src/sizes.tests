@@ -2,9 +2,7 @@ import ./geometry { Segment }
 import ./shapes { Kind }
 import ./sketch { flag, line, polygon, square_at, square_grid, triangle_grid }
 
-fn puzzle_of(pieces: [Segment], kind: Kind) -> Puzzle {
-  Puzzle.of(Figure.of(pieces), kind) else panic("the figure is legible")
-}
+fn puzzle_of(pieces: [Segment], kind: Kind) -> Puzzle { Puzzle.of(Figure.of(pieces), kind) }
 
 fn tally(pieces: [Segment], kind: Kind) -> List<(Measure, Int)> {
   groups(puzzle_of(pieces, kind)).map(group => (group.measure, group.shapes.size))

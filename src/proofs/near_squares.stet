@@ -120,6 +120,17 @@ proof fn has_four_corners(a: Segment, b: Segment, c: Segment, d: Segment) {
   claim is_rung(a, b, c) and is_rung(a, b, d)
 }
 
+proof fn crossings_form_near_square(a: Segment, b: Segment, c: Segment, d: Segment, at: [Point]) {
+  require make_near_square(a, b, c, d), at.size == 4
+  require a.crossing(c) == at[0], c.crossing(b) == at[1]
+  require b.crossing(d) == at[2], d.crossing(a) == at[3]
+
+  claim meet_at(a, b, c, d, at[0], at[1], at[2], at[3])
+  claim form_near_square(at[0], at[1], at[2], at[3])
+
+  square_test_is_right(a, b, c, d, at[0], at[1], at[2], at[3])
+}
+
 // A near square passes the test from its next side too, and going the other way round.
 proof fn near_square_turns(a: Segment, b: Segment, c: Segment, d: Segment) {
   require make_near_square(a, b, c, d)
