@@ -2,6 +2,7 @@
 // stretch of ink, such as the side of a shape, is part of exactly one segment.
 import ./geometry { Point, Segment }
 import ./ruler { form_triangle }
+import ./zoom { Zoom, joins_nothing_new }
 
 pub type Figure { pub readonly segments: List<Segment> }
   claim every j in 0..@segments.size {
@@ -76,4 +77,33 @@ fn Figure.draw(edit self, piece: Segment) {
   }
 
   @segments.push(merged)
+}
+
+pub fn Figure.sorted(self) -> Figure {
+  claim every point: Point {
+    is_inked(result.segments, point) == is_inked(@segments, point)
+  }
+
+  claim keeps_links(@segments, result.segments)
+
+  Figure { segments: geometry.in_order(@segments) }
+}
+
+// Whether it has the segments of `small`, each moved and enlarged alike, and no others.
+pub spec fn Figure.is_enlargement(self, small: Figure, zoom: Zoom) -> Bool {
+  @segments.size == small.segments.size
+    and every at in 0..@segments.size { zoom.takes(small.segments[at], @segments[at]) }
+}
+
+pub fn Figure.enlarged(self, zoom: Zoom) -> Figure {
+  claim result.is_enlargement(self, zoom)
+
+  large = @segments.map(line => zoom.enlarged(line))
+  prove every j in 0..large.size {
+    every i in 0..j { not large[i].joins(large[j]) }
+  } by {
+    joins_nothing_new(zoom, @segments[i], @segments[j], large[i], large[j])
+  }
+
+  Figure { segments: large }
 }

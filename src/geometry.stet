@@ -57,6 +57,44 @@ pub fn Segment.between(a: Peg, b: Peg) -> Segment? {
   if a.is_before(b) { Segment { start: a, end: b } } else { Segment { start: b, end: a } }
 }
 
+// Sorts segments by their four numbers in turn.
+pub fn in_order(segments: [Segment]) -> List<Segment> {
+  claim is_permutation(result, segments)
+
+  segments.sorted_by(line => (line.start.x, line.start.y, line.end.x, line.end.y))
+}
+
+// Returns the top left and bottom right corners of the smallest upright box that holds the lines.
+pub fn bounds(lines: [Segment]) -> (Peg, Peg) {
+  require not lines.is_empty()
+  claim are_in_box(lines, result.0, result.1) and touch_box(lines, result.0, result.1)
+
+  var near = lines[0].start, far = near
+  for at, line in lines {
+    invariant are_in_box(lines[..at], near, far) and touch_box(lines, near, far)
+
+    near = Peg { x: min(near.x, line.start.x), y: min(near.y, min(line.start.y, line.end.y)) }
+    far = Peg { x: max(far.x, line.end.x), y: max(far.y, max(line.start.y, line.end.y)) }
+  }
+
+  (near, far)
+}
+
+spec fn are_in_box(lines: [Segment], near: Peg, far: Peg) -> Bool {
+  every line in lines {
+    near.x <= line.start.x <= line.end.x <= far.x
+      and near.y <= line.start.y <= far.y
+      and near.y <= line.end.y <= far.y
+  }
+}
+
+spec fn touch_box(lines: [Segment], near: Peg, far: Peg) -> Bool {
+  (any line in lines { line.start.x == near.x })
+    and (any line in lines { line.start.x == far.x or line.end.x == far.x })
+    and (any line in lines { line.start.y == near.y or line.end.y == near.y })
+    and (any line in lines { line.start.y == far.y or line.end.y == far.y })
+}
+
 pub fn Segment.dx(self) -> Int { @end.x - @start.x }
 pub fn Segment.dy(self) -> Int { @end.y - @start.y }
 pub fn Segment.length_squared(self) -> Int { @dx() * @dx() + @dy() * @dy() }

@@ -51,15 +51,8 @@ fn parse_peg(word: [u8]) -> Peg? {
 
 fn parse_coordinate(digits: [u8]) -> Coordinate? { Coordinate.of(try digits.parse_digits(10)) }
 
-// The order in which `print` lists segments.
-pub fn in_order(segments: [Segment]) -> List<Segment> {
-  claim is_permutation(result, segments)
-
-  segments.sorted_by(line => (line.start.x, line.start.y, line.end.x, line.end.y))
-}
-
 pub fn print(segments: [Segment]) -> Text {
-  in_order(segments)
+  geometry.in_order(segments)
     .map(line => "{line.start.x},{line.start.y} {line.end.x},{line.end.y}\n")
     .join("")
 }

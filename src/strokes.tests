@@ -59,5 +59,5 @@ test "the first bad line is the one that's named" {
 }
 
 test "what's printed is read back as the same segments" (segments: List<Segment>) {
-  expect parse(print(segments)).flat_map(stroke => stroke.pieces) == in_order(segments)
+  expect parse(print(segments)).flat_map(stroke => stroke.pieces) == geometry.in_order(segments)
 }
