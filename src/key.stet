@@ -70,7 +70,7 @@ fn heading(kind: Kind, at: Heading) -> Html {
 // The shading goes under the figure, so that its regions show. The outline goes on top, so that the
 // shape still stands out in a black and white print.
 fn thumbnail(figure: Figure, cell: Cell, number: Int) -> Html {
-  points = cell.shape.corners(figure).map(corner => svg.coordinates(corner)).join(" ")
+  points = cell.shape.corners(figure).map(corner => svg.coordinates(corner.floats())).join(" ")
   shading: Html = """
     <polygon points="{points}" fill="{shade}"/>
     """

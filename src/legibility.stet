@@ -11,7 +11,7 @@ import ./vector { Vector, has_length, is_below, measured_against, splits_lengths
 part proofs/angles, proofs/widths
 
 // The least distance by which a line may miss a crossing or the end of another line.
-const min_gap = extent / 40
+pub const min_gap = extent / 40
 
 // The least width of a counted shape, in its narrowest direction.
 const min_width = extent / 24

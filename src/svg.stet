@@ -2,7 +2,7 @@
 // survive being pasted into a page layout.
 import markup
 import ./figure { Figure }
-import ./geometry { Point }
+import ./geometry
 
 pub const ink = "#1f2933"
 pub const faint_ink = "#66727f"
@@ -67,7 +67,7 @@ pub fn height_at(figure: Figure, width: Int) -> Int {
   (bottom * width).ceil_div(geometry.extent)
 }
 
-pub fn coordinates(point: Point) -> Text {
-  (x, y) = point.floats()
+pub fn coordinates(point: (F64, F64)) -> Text {
+  (x, y) = point
   "{x.to_fixed(2).without_trailing_zeros()},{y.to_fixed(2).without_trailing_zeros()}"
 }

@@ -1,5 +1,5 @@
 // Takes a figure from an editor's graph paper to the size that it's judged and shown at.
-import ./geometry { Coordinate, Peg, Segment, extent }
+import ./geometry { Coordinate, Peg, Point, Segment, extent }
 import ./ruler { place }
 
 type Factor = Int where 1 <= it <= extent
@@ -45,6 +45,13 @@ pub fn Zoom.enlarged(self, line: Segment) -> Segment {
 
 fn Zoom.moved(self, peg: Peg) -> Peg {
   Peg { x: (peg.x - @origin.x) * @factor, y: (peg.y - @origin.y) * @factor }
+}
+
+// Where a point of the enlarged figure is on the graph paper. It's rounded, so it's only for
+// messages.
+pub fn Zoom.undone(self, point: Point) -> (F64, F64) {
+  (x, y) = point.floats()
+  (F64(@origin.x) + x / F64(@factor), F64(@origin.y) + y / F64(@factor))
 }
 
 pub proof fn joins_nothing_new(zoom: Zoom, a: Segment, b: Segment, big_a: Segment, big_b: Segment) {
