@@ -10,6 +10,7 @@ import ./svg { Font }
 const margin = 40
 const figure_width = 312
 const title_left = margin + figure_width + 40
+const title_height = 160  // With the lines above and below it.
 
 const shade = "#ffb627"
 const edge = "#b93a06"
@@ -18,18 +19,21 @@ pub fn draw(puzzle: Puzzle, seed: Int) -> Text {
   figure = puzzle.figure
   title = puzzle.kind.counted(puzzle.total())
   figure_height = svg.height_at(figure, figure_width)
-  middle = margin + figure_height / 2
+  banner_height = max(figure_height, title_height)
+  middle = margin + banner_height / 2
   faint = Font { size: 18, color: svg.faint_ink }
   banner = [
     svg.define_figure(figure),
-    svg.place(margin, margin, figure_width, [svg.show_figure(svg.ink, 5)]),
+    svg.place(figure, margin, middle - figure_height / 2, figure_width, [
+      svg.show_figure(svg.ink, 5),
+    ]),
     svg.text(title_left, middle - 64, faint, "How many {puzzle.kind.name}? The key to seed {seed}"),
     svg.text(title_left, middle + 4, Font { size: 64, weight: "bold" }, title),
     svg.text(title_left, middle + 48, faint, "Each is shaded below in a thumbnail of its own."),
     svg.text(title_left, middle + 74, faint, grouping(puzzle.kind)),
   ]
 
-  top = figure_height + 2 * margin
+  top = banner_height + 2 * margin
   page = layout.arrange(puzzle, svg.height_at(figure, thumbnail_width))
   headings = page.headings.map(each_heading => heading(puzzle.kind, each_heading))
   thumbnails = List.filled_by(page.cells.size, at => thumbnail(figure, page.cells[at], at + 1))
@@ -77,7 +81,7 @@ fn thumbnail(figure: Figure, cell: Cell, number: Int) -> Html {
   outline: Html = """
     <polygon points="{points}" fill="none" stroke="{edge}" stroke-width="9" stroke-linejoin="round"/>
     """
-  picture = svg.place(cell.x, cell.y, thumbnail_width, [
+  picture = svg.place(figure, cell.x, cell.y, thumbnail_width, [
     shading,
     svg.show_figure(svg.faint_ink, 4),
     outline,

@@ -3,7 +3,7 @@ import ./model
 import ./paper { Paper, Picture, Place }
 import ./reader
 import ./search { Request }
-import ./sketch { flag, polygon, square_at }
+import ./sketch { each_odd_figure, flag, polygon, square_at }
 import ./board { Frame }
 
 // Corners are printed to two places.
@@ -217,4 +217,15 @@ test "every size of square that a board can hold has a heading that fits in one 
   }
 
   check_page(Puzzle.of(Figure.of(pieces), :squares), 1)
+}
+
+test "a flat or narrow figure is centered in each thumbnail, and clear of the words" {
+  puzzle = Puzzle.of(Figure.of(each_odd_figure()), each(Kind.all))
+  check_page(puzzle, 1)
+
+  cells = layout.arrange(puzzle, 0).cells
+  for at, picture in Paper.of(draw(puzzle, 1)).pictures()[1..] {
+    expect picture.scale() == 0.2
+    expect (picture.bounds().middle() - F64(margin + cells[at].x + 72)).abs() < 1e-9
+  }
 }

@@ -30,6 +30,7 @@ pub data Paint {
   places: List<Place>,  // ends or corners, or for a block or words, two opposite corners
   lightness: F64,       // from 0 for black to 1 for white
   group: Int,           // tells apart the elements that paints are directly inside
+  scale: F64,
   pen: F64 = 0.0,
   words: Text = "",
 }
@@ -50,11 +51,11 @@ pub fn Picture.bounds(self) -> Bounds {
 
 fn Picture.frame(self) -> Bounds { Bounds.around(@parts(:line).flat_map(paint => paint.places)) }
 
-// How many pixels there are to each of the 720 units across the frame.
-pub fn Picture.scale(self) -> F64 {
-  frame = @frame()
-  (frame.right - frame.left) / 720.0
-}
+// How many pixels there are to each of the figure's units.
+pub fn Picture.scale(self) -> F64 { @parts(:line)[0].scale }
+
+// How far across the page its middle is.
+pub fn Bounds.middle(self) -> F64 { (@left + @right) / 2.0 }
 
 // Measures places from the frame as it's painted, in the figure's units.
 pub fn Picture.in_figure(self, places: [Place]) -> List<Place> {
@@ -176,7 +177,7 @@ fn Element.paint(self, form: Form, places: [Place], words: Str = "") -> List<Pai
   color = colors.parse(name) else panic("{name} isn't a color")
   expect color.alpha() == 255
   pen = if is_stroke { @number("stroke-width") * @scale } else { 0.0 }
-  [Paint { form, places, lightness: color.to_oklab().0, group: @group, pen, words }]
+  [Paint { form, places, lightness: color.to_oklab().0, group: @group, scale: @scale, pen, words }]
 }
 
 // In ems, and on the generous side for DejaVu Sans. That's a common stand-in where Helvetica and

@@ -15,7 +15,7 @@ pub fn draw(puzzle: Puzzle, seed: Int) -> Text {
     svg.define_figure(puzzle.figure),
     svg.text(width / 2, 66, Font { size: 40, weight: "bold", anchor: "middle" }, title),
     svg.text(width / 2, 102, Font { size: 18, color: svg.faint_ink, anchor: "middle" }, rule),
-    svg.place(margin, figure_top, figure_width, [svg.show_figure(svg.ink, 4)]),
+    svg.place(puzzle.figure, margin, figure_top, figure_width, [svg.show_figure(svg.ink, 4)]),
     svg.text(
       width - margin,
       bottom + 38,

@@ -1,7 +1,9 @@
 import ./board { Frame }
+import ./figure { Figure }
 import ./paper { Paper }
 import ./search { Request }
 import ./shapes { Kind }
+import ./sketch { each_odd_figure }
 
 test "the puzzle shows its whole figure, large and clear of the words" {
   frame = each(Frame.all)
@@ -16,4 +18,13 @@ test "the puzzle shows its whole figure, large and clear of the words" {
   pictures[0].check_shows(puzzle.figure.segments)
   expect pictures[0].scale() >= 1.0
   expect pictures[0].paints.all(paint => paint.form is :line)
+}
+
+test "a flat or narrow figure is centered, at a seeded figure's scale" {
+  puzzle = Puzzle.of(Figure.of(each_odd_figure()), :triangles)
+  sheet = Paper.of(draw(puzzle, 1))
+  sheet.check_nothing_is_hidden()
+  picture = sheet.pictures()[0]
+  picture.check_shows(puzzle.figure.segments)
+  expect picture.scale() == 1.0 and picture.bounds().middle() == sheet.page.middle()
 }

@@ -56,3 +56,17 @@ pub fn square_grid(cells: Int, side: Int) -> List<Segment> {
 
   pieces
 }
+
+// Figures with no frame, as flat or as narrow as they come, and of odd widths.
+pub fn each_odd_figure() -> List<Segment> {
+  figures: List<List<Segment>> = [
+    [line(0, 0, 720, 0)],
+    [line(0, 0, 0, 720)],
+    oblong(720, 30) + [line(30, 0, 30, 30), line(690, 0, 690, 30)],
+    oblong(31, 720) + [line(0, 31, 31, 31)],
+    polygon([(0, 40), (181, 0), (361, 40)]) + [line(181, 0, 181, 40)],
+    polygon([(41, 0), (0, 180), (41, 361)]),
+  ]
+
+  each(figures)
+}

@@ -52,22 +52,23 @@ pub fn show_figure(color: Str, pen_width: Int) -> Html {
     """
 }
 
-// Draws `content`, which is in the figure's coordinates, so that the frame is `width` wide.
-pub fn place(x: Int, y: Int, width: Int, content: [Html]) -> Html {
-  scale = (F64(width) / F64(geometry.extent)).to_fixed(4).without_trailing_zeros()
+// Draws `content`, which is in the figure's coordinates, at the scale that makes a frame `width`
+// wide. A narrower figure is centered in that width. Every figure touches x = 0 and y = 0.
+pub fn place(figure: Figure, x: Int, y: Int, width: Int, content: [Html]) -> Html {
+  scale = F64(width) / F64(geometry.extent)
+  (_, far) = geometry.bounds(figure.segments)
+  left = F64(x) + F64(geometry.extent - far.x) * scale / 2.0
   """
-    <g transform="translate({x} {y}) scale({scale})">{content}</g>
+    <g transform="translate({rounded(left, 2)} {y}) scale({rounded(scale, 4)})">{content}</g>
     """
 }
 
-// The frame's height when it's drawn `width` wide.
+// The figure's height when it's placed in this width.
 pub fn height_at(figure: Figure, width: Int) -> Int {
-  lower_ends = figure.segments.map(line => max(line.start.y, line.end.y))
-  bottom = lower_ends.max() else panic("a figure has a frame")
-  (bottom * width).ceil_div(geometry.extent)
+  (_, far) = geometry.bounds(figure.segments)
+  (far.y * width).ceil_div(geometry.extent)
 }
 
-pub fn coordinates(point: (F64, F64)) -> Text {
-  (x, y) = point
-  "{x.to_fixed(2).without_trailing_zeros()},{y.to_fixed(2).without_trailing_zeros()}"
-}
+pub fn coordinates(point: (F64, F64)) -> Text { "{rounded(point.0, 2)},{rounded(point.1, 2)}" }
+
+fn rounded(number: F64, places: Int) -> Text { number.to_fixed(places).without_trailing_zeros() }
