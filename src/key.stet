@@ -4,7 +4,8 @@ import ./figure { Figure }
 import ./layout { Cell, Heading, thumbnail_width }
 import ./puzzle { Puzzle }
 import ./shapes { Kind }
-import ./sizes { Measure }
+import ./sizes
+import ./source { Source }
 import ./svg { Font }
 
 const margin = 40
@@ -15,7 +16,7 @@ const title_height = 160  // With the lines above and below it.
 const shade = "#ffb627"
 const edge = "#b93a06"
 
-pub fn draw(puzzle: Puzzle, seed: Int) -> Text {
+pub fn draw(puzzle: Puzzle, source: Source) -> Text {
   figure = puzzle.figure
   title = puzzle.kind.counted(puzzle.total())
   figure_height = svg.height_at(figure, figure_width)
@@ -27,14 +28,14 @@ pub fn draw(puzzle: Puzzle, seed: Int) -> Text {
     svg.place(figure, margin, middle - figure_height / 2, figure_width, [
       svg.show_figure(svg.ink, 5),
     ]),
-    svg.text(title_left, middle - 64, faint, "How many {puzzle.kind.name}? The key to seed {seed}"),
+    svg.text(title_left, middle - 64, faint, "How many {puzzle.kind.name}? {key_name(source)}"),
     svg.text(title_left, middle + 4, Font { size: 64, weight: "bold" }, title),
     svg.text(title_left, middle + 48, faint, "Each is shaded below in a thumbnail of its own."),
-    svg.text(title_left, middle + 74, faint, grouping(puzzle.kind)),
+    svg.text(title_left, middle + 74, faint, grouping(puzzle.kind, source)),
   ]
 
   top = banner_height + 2 * margin
-  page = layout.arrange(puzzle, svg.height_at(figure, thumbnail_width))
+  page = layout.arrange(puzzle, source, svg.height_at(figure, thumbnail_width))
   headings = page.headings.map(each_heading => heading(puzzle.kind, each_heading))
   thumbnails = List.filled_by(page.cells.size, at => thumbnail(figure, page.cells[at], at + 1))
   answers: Html = """
@@ -45,26 +46,23 @@ pub fn draw(puzzle: Puzzle, seed: Int) -> Text {
 }
 
 // The key's total and headings, for a newsletter's text.
-pub fn summary(puzzle: Puzzle) -> Text {
-  rows = sizes.groups(puzzle).map(group => "{label(group.measure)}: {group.shapes.size}\n")
+pub fn summary(puzzle: Puzzle, source: Source) -> Text {
+  rows = sizes.groups(puzzle, source).map(group => "{group.measure.label()}: {group.shapes.size}\n")
   puzzle.kind.counted(puzzle.total()) + "\n" + rows.join("")
 }
 
-table grouping(kind: Kind) -> Str {
-  :triangles => "They're grouped by how many regions they're made of."
-  :squares   => "They're grouped by how much of the frame they cover."
+fn key_name(source: Source) -> Text {
+  if source is :seeded(seed) { "The key to seed {seed}" } else { "The key" }
 }
 
-fn label(measure: Measure) -> Text {
-  match measure {
-    :regions(count) => count.with_noun("region")
-    :area(1, 1) => "The whole frame"
-    :area(top, bottom) => "{top}/{bottom} of the frame"
-  }
+table grouping(kind: Kind, source: Source) -> Str {
+  :triangles | _          => "They're grouped by how many regions they're made of."
+  :squares   | :seeded(_) => "They're grouped by how much of the frame they cover."
+  :squares   | :drawn(_)  => "They're grouped by area."
 }
 
 fn heading(kind: Kind, at: Heading) -> Html {
-  name = svg.text(at.x, at.y + 26, Font { size: 13, weight: "bold" }, label(at.measure))
+  name = svg.text(at.x, at.y + 26, Font { size: 13, weight: "bold" }, at.measure.label())
   count = svg.text(at.x, at.y + 46, Font { size: 13, color: svg.faint_ink }, kind.counted(at.count))
   """
     <g class="heading"><rect x="{at.x}" y="{at.y}" width="{at.width}" height="2" fill="{svg.ink}"/>{name}{count}</g>

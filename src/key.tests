@@ -3,7 +3,7 @@ import ./model
 import ./paper { Paper, Picture, Place }
 import ./reader
 import ./search { Request }
-import ./sketch { each_odd_figure, flag, polygon, square_at }
+import ./sketch { drawing_of, each_odd_figure, flag, line, polygon, square_at }
 import ./board { Frame }
 
 // Corners are printed to two places.
@@ -15,7 +15,7 @@ fn shades(corners: [(F64, F64)], shape: [model.Dot]) -> Bool {
 }
 
 fn check_thumbnails(request: Request) {
-  sheet = draw(search.make(request), request.seed)
+  sheet = draw(search.make(request), :seeded(request.seed))
   lines = reader.segments(sheet)
   expected = if request.kind is :squares { model.squares(lines) } else { model.triangles(lines) }
   thumbnails = reader.thumbnails(sheet)
@@ -45,7 +45,7 @@ test "each square in the printed figure is shaded in just one thumbnail" {
   })
 }
 
-fn flag_key(kind: Kind) -> Text { draw(Puzzle.of(Figure.of(flag()), kind), 7) }
+fn flag_key(kind: Kind) -> Text { draw(Puzzle.of(Figure.of(flag()), kind), :seeded(7)) }
 
 test "the key says how many there are of each size" {
   expect reader.captions(flag_key(:triangles))[..10] == [
@@ -93,9 +93,9 @@ fn check_stands_out(picture: Picture, shape: [model.Dot]) {
 }
 
 // Checks the key as it looks on the page, against the shapes that the model finds.
-fn check_page(puzzle: Puzzle, seed: Int) {
+fn check_page(puzzle: Puzzle, source: Source) {
   lines = puzzle.figure.segments
-  sheet = Paper.of(draw(puzzle, seed))
+  sheet = Paper.of(draw(puzzle, source))
   sheet.check_nothing_is_hidden()
   pictures = sheet.pictures()
   for picture in pictures { picture.check_shows(lines) }
@@ -127,13 +127,13 @@ fn each_puzzle(total: Int, seed: Int) -> Puzzle {
 
 test "the page shows each shape in a numbered thumbnail, with none hidden or cut off" {
   (total, seed) = each((0, 1), (6, 2), (7, Int.min_value()), (31, 3), (64, 4))
-  check_page(each_puzzle(total, seed), seed)
+  check_page(each_puzzle(total, seed), :seeded(seed))
 }
 
 test "the smallest shapes that are allowed can be seen in their thumbnails" {
   sliver = polygon([(200, 400), (500, 400), (350, 430)])
   figure = Figure.of(square_at(0, 0, 720) + square_at(100, 100, 30) + sliver)
-  check_page(Puzzle.of(figure, each(Kind.all)), 1)
+  check_page(Puzzle.of(figure, each(Kind.all)), :seeded(1))
 }
 
 fn area(corners: [Place]) -> F64 {
@@ -166,7 +166,7 @@ test "each thumbnail is under a heading that gives its size, and how many have t
   puzzle = each_puzzle(each(9, 45), each(1, 2))
   lines = puzzle.figure.segments
   triangles = model.triangles(lines)
-  sheet = Paper.of(draw(puzzle, 1))
+  sheet = Paper.of(draw(puzzle, :seeded(1)))
 
   // A heading is two lines of words below a rule. A thumbnail goes with the nearest rule above it.
   rules = sheet.parts(:block).map(paint => paint.bounds())
@@ -192,7 +192,7 @@ test "a long heading ends before the next one in DejaVu Sans" {
   tilted = polygon([(360, 0), (690, 330), (360, 660), (30, 330)])
   figure = Figure.of(square_at(0, 0, 720) + square_at(0, 0, 480) + tilted)
   puzzle = Puzzle.of(figure, :squares)
-  texts = reader.elements(draw(puzzle, 2), "text")
+  texts = reader.elements(draw(puzzle, :seeded(2)), "text")
   long = texts.first_where(text => text.contains(">121/288 of the frame<")) else panic("no 121/288")
   next = texts.first_where(text => text.contains(">4/9 of the frame<")) else panic("no 4/9")
   width = 11.9 * F64(reader.number(long, "font-size"))  // As Chromium measures it.
@@ -216,16 +216,53 @@ test "every size of square that a board can hold has a heading that fits in one 
     )
   }
 
-  check_page(Puzzle.of(Figure.of(pieces), :squares), 1)
+  check_page(Puzzle.of(Figure.of(pieces), :squares), :seeded(1))
 }
 
 test "a flat or narrow figure is centered in each thumbnail, and clear of the words" {
-  puzzle = Puzzle.of(Figure.of(each_odd_figure()), each(Kind.all))
-  check_page(puzzle, 1)
+  drawing = each_odd_figure()
+  (puzzle, source) = (drawing.puzzle(each(Kind.all)), Source.drawn(drawing))
+  check_page(puzzle, source)
 
-  cells = layout.arrange(puzzle, 0).cells
-  for at, picture in Paper.of(draw(puzzle, 1)).pictures()[1..] {
+  cells = layout.arrange(puzzle, source, 0).cells
+  for at, picture in Paper.of(draw(puzzle, source)).pictures()[1..] {
     expect picture.scale() == 0.2
     expect (picture.bounds().middle() - F64(margin + cells[at].x + 72)).abs() < 1e-9
   }
+}
+
+// A square, and a line from each corner that ends `lean` along a far side. They enclose another.
+fn pinwheel(x: Int, y: Int, side: Int, lean: Int) -> List<Segment> {
+  (right, bottom) = (x + side, y + side)
+  square_at(x, y, side) + [
+    line(x, y, right, y + lean),
+    line(right, y, right - lean, bottom),
+    line(right, bottom, x, bottom - lean),
+    line(x, bottom, x + lean, y),
+  ]
+}
+
+test "a file's squares are grouped by area in its own units, with no seed or frame" {
+  drawing = drawing_of(pinwheel(5, 7, 2, 1))
+  expect reader.captions(draw(drawing.puzzle(:squares), :drawn(drawing))) == [
+    "How many squares? The key",
+    "2 squares",
+    "Each is shaded below in a thumbnail of its own.",
+    "They're grouped by area.",
+    "Area 4/5",
+    "1 square",
+    "Area 4",
+    "1 square",
+    "1",
+    "2",
+  ]
+}
+
+test "a long area has room for its heading, whichever column it falls in" {
+  var pieces = pinwheel(0, 0, 719, 200)
+  for size in 0..each(0..=6) { pieces.append(square_at(300, 300, 30 + 20 * size)) }
+  drawing = drawing_of(pieces)
+  (puzzle, source) = (drawing.puzzle(:squares), Source.drawn(drawing))
+  expect summary(puzzle, source).ends_with("Area 139249131921/556961: 1\nArea 516961: 1\n")
+  check_page(puzzle, source)
 }

@@ -2,6 +2,7 @@
 import ./puzzle { Puzzle }
 import ./shapes { Shape }
 import ./sizes { Measure }
+import ./source { Source }
 
 pub const thumbnail_width = 144
 const columns = 6
@@ -36,14 +37,14 @@ spec fn Cell.ends_before(self, x: Int, y: Int, height: Int) -> Bool {
 }
 
 // A group goes beside the one before it if they both fit in one row, and otherwise starts below it.
-pub fn arrange(puzzle: Puzzle, thumbnail_height: Size) -> Layout {
+pub fn arrange(puzzle: Puzzle, source: Source, thumbnail_height: Size) -> Layout {
   claim is_permutation(result.cells.map(cell => cell.shape), puzzle.answers)
   claim result.cells.size == puzzle.total()
   claim are_on_page(result.cells, thumbnail_height + number_height, result.height)
   claim are_apart(result.cells, thumbnail_height + number_height)
 
   row_step = thumbnail_height + number_height
-  groups = sizes.groups(puzzle)
+  groups = sizes.groups(puzzle, source)
   var headings = List<Heading>(), cells = List<Cell>()
   var top = 0, bottom = 0, first_column = 0
   for done, group in groups {
@@ -56,7 +57,8 @@ pub fn arrange(puzzle: Puzzle, thumbnail_height: Size) -> Layout {
     }
 
     count = group.shapes.size
-    if first_column + count > columns {
+    span = max(count, heading_columns(group.measure))
+    if first_column + span > columns {
       top = bottom
       first_column = 0
     }
@@ -67,15 +69,20 @@ pub fn arrange(puzzle: Puzzle, thumbnail_height: Size) -> Layout {
       count,
       x,
       y: top,
-      width: min(count, columns) * column_step - column_gap,
+      width: min(span, columns) * column_step - column_gap,
     })
 
     cells.append(rows(group.shapes, x, y, row_step))
     bottom = y + count.ceil_div(columns) * row_step
-    first_column += count
+    first_column += span
   }
 
   Layout { headings, cells, height: bottom }
+}
+
+// A tilted square's area can have 18 digits, and a column has room for 9.
+fn heading_columns(measure: Measure) -> Int {
+  if measure is :area(_, _) and measure.label().size > "Area 123456/789".size { 2 } else { 1 }
 }
 
 fn rows(shapes: [Shape], x: Int, y: Int, row_step: Int) -> List<Cell> {

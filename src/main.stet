@@ -6,6 +6,7 @@ import ./key
 import ./question
 import ./search { Request, Total }
 import ./shapes { Kind }
+import ./source { Source }
 import ./strokes
 
 // Makes a shape-counting puzzle, as SVG. The same options always give the same figure.
@@ -70,10 +71,11 @@ fn main() -> u8 {
 
   options = cli.read<Options>("how-many") catch e { return cli.report(e) }
   puzzle = search.make(options.request())
+  source = Source.seeded(options.seed)
   output = match options.sheet {
-    :puzzle => question.draw(puzzle, options.seed)
-    :key => key.draw(puzzle, options.seed)
-    :count => key.summary(puzzle)
+    :puzzle => question.draw(puzzle, source)
+    :key => key.draw(puzzle, source)
+    :count => key.summary(puzzle, source)
     :lines => strokes.print(puzzle.figure.segments)
   }
 

@@ -1,5 +1,4 @@
 import ./board { Frame }
-import ./figure { Figure }
 import ./paper { Paper }
 import ./search { Request }
 import ./shapes { Kind }
@@ -11,7 +10,7 @@ test "the puzzle shows its whole figure, large and clear of the words" {
   seed = each(1, Int.min_value())
   puzzle = search.make(Request { kind, frame, total: 24, seed })
 
-  sheet = Paper.of(draw(puzzle, seed))
+  sheet = Paper.of(draw(puzzle, :seeded(seed)))
   sheet.check_nothing_is_hidden()
   pictures = sheet.pictures()
   expect pictures.size == 1
@@ -21,10 +20,16 @@ test "the puzzle shows its whole figure, large and clear of the words" {
 }
 
 test "a flat or narrow figure is centered, at a seeded figure's scale" {
-  puzzle = Puzzle.of(Figure.of(each_odd_figure()), :triangles)
-  sheet = Paper.of(draw(puzzle, 1))
+  drawing = each_odd_figure()
+  puzzle = drawing.puzzle(:triangles)
+  sheet = Paper.of(draw(puzzle, :drawn(drawing)))
   sheet.check_nothing_is_hidden()
   picture = sheet.pictures()[0]
   picture.check_shows(puzzle.figure.segments)
   expect picture.scale() == 1.0 and picture.bounds().middle() == sheet.page.middle()
+}
+
+test "a puzzle from a file shows no seed" {
+  drawing = each_odd_figure()
+  expect not draw(drawing.puzzle(:squares), :drawn(drawing)).lower_ascii().contains("seed")
 }

@@ -4,24 +4,35 @@ import ./geometry { extent }
 import ./puzzle { Puzzle }
 import ./regions { Web }
 import ./shapes { Shape }
+import ./source { Source }
 
 // A triangle is sized by its regions, since few have just the same area. A square is sized by its
-// area, as a fraction of the square frame's in lowest terms.
-pub type Measure = regions(Int) | area(top: Int, bottom: Int)
+// area in lowest terms, as a share of a seeded figure's frame or in the units of a file.
+pub type Measure = regions(Int) | share(top: Int, bottom: Int) | area(top: Int, bottom: Int)
+
+pub fn Measure.label(self) -> Text {
+  match self {
+    :regions(count) => count.with_noun("region")
+    :share(1, 1) => "The whole frame"
+    :share(top, bottom) => "{top}/{bottom} of the frame"
+    :area(top, 1) => "Area {top}"
+    :area(top, bottom) => "Area {top}/{bottom}"
+  }
+}
 
 pub data Group { measure: Measure, shapes: List<Shape> }
 
 data Measured { shape: Shape, measure: Measure }
 
 // Returns the groups from the smallest size up, with the smallest shapes first in each.
-pub fn groups(puzzle: Puzzle) -> List<Group> {
+pub fn groups(puzzle: Puzzle, source: Source) -> List<Group> {
   claim is_permutation(result.flat_map(group => group.shapes), puzzle.answers)
   claim every group in result { group.shapes.size > 0 }
 
   web = Web.of(puzzle.figure)
   ordered = puzzle.answers.sorted_by(shape => place_in_group(puzzle.figure, shape))
   var entries =
-    ordered.map(shape => Measured { shape, measure: measure(puzzle.figure, web, shape) })
+    ordered.map(shape => Measured { shape, measure: measure(puzzle.figure, web, source, shape) })
   spec unsorted = entries
   prove unsorted.map(entry => entry.shape) == ordered
   entries.sort_with((a, b) => a.measure.is_below(b.measure))
@@ -47,23 +58,28 @@ fn gather(entries: [Measured]) -> List<Group> {
   found
 }
 
-fn measure(figure: Figure, web: Web, shape: Shape) -> Measure {
+fn measure(figure: Figure, web: Web, source: Source, shape: Shape) -> Measure {
   match shape {
     :triangle(_, _, _) => :regions(web.regions_in(shape))
     :square(a, b, _, _) => {
       side = figure.segments[a]
       width = side.offset(figure.segments[b].start.point())
-      (top, bottom) = (width * width, side.length_squared() * extent * extent)
-      common = top.gcd(bottom)
-      :area(top / common, bottom / common)
+      unit = if source is :drawn(drawing) { drawing.zoom.factor } else { extent }
+      (top, bottom) = lowest_terms(width * width, side.length_squared() * unit * unit)
+      if source is :drawn(_) { :area(top, bottom) } else { :share(top, bottom) }
     }
   }
+}
+
+fn lowest_terms(top: Int, bottom: Int) -> (Int, Int) {
+  common = top.gcd(bottom)
+  (top / common, bottom / common)
 }
 
 fn Measure.fraction(self) -> (Int, Int) {
   match self {
     :regions(count) => (count, 1)
-    :area(top, bottom) => (top, bottom)
+    :share(top, bottom) | :area(top, bottom) => (top, bottom)
   }
 }
 

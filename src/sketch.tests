@@ -1,5 +1,7 @@
 // Helpers for writing figures in tests.
+import ./drawing { Drawing }
 import ./geometry { Peg, Segment }
+import ./strokes { Stroke }
 
 pub fn line(x1: Int, y1: Int, x2: Int, y2: Int) -> Segment {
   Segment.between(Peg { x: x1, y: y1 }, Peg { x: x2, y: y2 }) else panic("a line needs two ends")
@@ -57,8 +59,10 @@ pub fn square_grid(cells: Int, side: Int) -> List<Segment> {
   pieces
 }
 
+pub fn drawing_of(pieces: [Segment]) -> Drawing { Drawing.of([Stroke { line_number: 1, pieces }]) }
+
 // Figures with no frame, as flat or as narrow as they come, and of odd widths.
-pub fn each_odd_figure() -> List<Segment> {
+pub fn each_odd_figure() -> Drawing {
   figures: List<List<Segment>> = [
     [line(0, 0, 720, 0)],
     [line(0, 0, 0, 720)],
@@ -68,5 +72,5 @@ pub fn each_odd_figure() -> List<Segment> {
     polygon([(41, 0), (0, 180), (41, 361)]),
   ]
 
-  each(figures)
+  drawing_of(each(figures))
 }
