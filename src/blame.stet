@@ -9,8 +9,8 @@ pub fn message(drawing: Drawing, fault: Fault) -> Text {
   (reason, places): (Str, List<Point>) = match fault {
     :near_end(_, at, _) | :near_crossing(_, _, at, _) => ("strokes almost meet", [at])
     :shallow(_, _, at) => ("strokes make a shallow angle", [at])
-    :too_small(_, corners) => ("a shape is too small, with corners", corners)
-    :near_square(_, corners) => ("there's a near square, with corners", corners)
+    :too_small(_, corners) => ("a shape is too small, with corners", copy corners)
+    :near_square(_, corners) => ("there's a near square, with corners", copy corners)
   }
 
   in_file = places.map(place => svg.coordinates(drawing.zoom.undone(place))).join(" ")

@@ -2,7 +2,9 @@ import cli
 import io
 import system
 import ./board { Frame }
+import ./intake
 import ./key
+import ./puzzle { Puzzle }
 import ./question
 import ./search { Request, Total }
 import ./shapes { Kind }
@@ -13,11 +15,15 @@ import ./strokes
 data Options {
   sheet: Sheet,
   shape: Kind = :triangles,  // what to count
-  frame: Frame?,             // the figure's outline, which by default is the shape that's counted
-  total: Total = 24,         // how many shapes to aim for
-  seed: Int = 1,             // which figure to make
-  out: cli.File?,            // where to save the sheet, which is otherwise printed
-} where shape is :triangles or (frame else :square) is :square, "squares need --frame square"
+  figure: cli.File?,  // a file of your own strokes, such as 0,4 4,0 8,4 0,4, to use with no search
+  frame: Frame?,  // the figure's outline, which by default is the shape that's counted
+  total: Total?,  // how many shapes to aim for (24 by default), or to expect of --figure
+  seed: Int?,  // which figure to make (1 by default)
+  out: cli.File?,  // where to save the sheet, which is otherwise printed
+}
+  where figure is none or (seed is none and frame is none),
+    "--figure can't go with --seed or --frame",
+    shape is :triangles or (frame else :square) is :square, "squares need --frame square"
 
 type Sheet =
   | puzzle  // the figure and its question
@@ -28,28 +34,67 @@ type Sheet =
 Options is cli.Cli {
   sheet as "COMMAND",
   shape as "--shape",
+  figure as "--figure",
   frame as "--frame",
   total as "-n --total",
   seed as "-s --seed",
   out as "-o --out"
 }
 
+const default_total = 24
+const default_seed = 1
+
 const missed_total: u8 = 1
+const unusable_file: u8 = 2
 const write_failed: u8 = 3
+const rejected_figure: u8 = 4
 
 fn Options.request(self) -> Request {
-  claim result.kind == @shape and result.total == @total and result.seed == @seed
+  claim result.kind == @shape and result.total == (@total else 24) and result.seed == (@seed else 1)
 
   own_frame: Frame = match @shape {
     :triangles => :triangle
     :squares => :square
   }
 
-  Request { kind: @shape, frame: @frame else own_frame, total: @total, seed: @seed }
+  Request {
+    kind: @shape,
+    frame: @frame else own_frame,
+    total: @total else default_total,
+    seed: @seed else default_seed,
+  }
 }
 
 fn report(exit_code: u8, message: Str) -> u8 {
   io.report(exit_code, "how-many: {system.unquoted_line(message)}")
+}
+
+// Reads the figure from its file, or else searches for one.
+fn Options.puzzle(self) -> (Puzzle, Source) {
+  if @figure is some(file) {
+    (puzzle, drawing) = intake.accept(io.read(file.path()), @shape)
+    return (puzzle, :drawn(drawing))
+  }
+
+  request = @request()
+  (search.make(request), :seeded(request.seed))
+}
+
+fn Sheet.text(self, puzzle: Puzzle, source: Source) -> Text {
+  match self {
+    :puzzle => question.draw(puzzle, source)
+    :key => key.draw(puzzle, source)
+    :count => key.summary(puzzle, source)
+    :lines => match source {
+      :seeded(_) => strokes.print(puzzle.figure.segments)
+      :drawn(drawing) => strokes.print(drawing.figure.segments)
+    }
+  }
+}
+
+spec fn was_made(puzzle: Puzzle) -> Bool {
+  (any search.make(_) returned made { made == puzzle })
+    or (any intake.accept(_, _) returned accepted { accepted.0 == puzzle })
 }
 
 fn main() -> u8 {
@@ -57,33 +102,43 @@ fn main() -> u8 {
     every search.make(request) returned made { made.total() == request.total }
   }
 
+  claim if result == 0 {
+    every Options.puzzle(given) returned made {
+      given.total is none or given.total == made.0.total()
+    }
+  }
+
   claim if result == 0 or result == missed_total {
-    search.make.calls.size == 1 and io.save_or_print returned _
+    search.make.calls.size + intake.accept.calls.size == 1 and io.save_or_print returned _
   }
 
-  claim before question.draw(drawn, _) {
-    any search.make(_) returned made { made == drawn }
-  }
+  claim if result == unusable_file or result == rejected_figure { io.save_or_print never called }
+  claim never uses Stdout except [io.save_or_print, cli.read, cli.report]
 
-  claim before key.draw(drawn, _) {
-    any search.make(_) returned made { made == drawn }
-  }
+  claim before question.draw(drawn, _) { was_made(drawn) }
+  claim before key.draw(drawn, _) { was_made(drawn) }
+  claim before key.summary(counted, _) { was_made(counted) }
 
   options = cli.read<Options>("how-many") catch e { return cli.report(e) }
-  puzzle = search.make(options.request())
-  source = Source.seeded(options.seed)
-  output = match options.sheet {
-    :puzzle => question.draw(puzzle, source)
-    :key => key.draw(puzzle, source)
-    :count => key.summary(puzzle, source)
-    :lines => strokes.print(puzzle.figure.segments)
+  (puzzle, source) = options.puzzle() catch e {
+    return match e {
+      io.Error(reason) => report(unusable_file, "couldn't read the figure: {reason}")
+      intake.Refusal(:unusable(message)) => report(unusable_file, message)
+      intake.Refusal(:rejected(message)) => report(rejected_figure, message)
+    }
   }
 
+  output = options.sheet.text(puzzle, source)
   io.save_or_print(options.out?.path(), add => add(output)) catch e {
     return report(write_failed, "couldn't write the sheet: {e}")
   }
 
-  if puzzle.total() == options.total { return 0 }
+  wanted: Total? = if source is :seeded(_) { options.request().total } else { options.total }
+  total = wanted else return 0
+  if puzzle.total() == total { return 0 }
   found = puzzle.kind.counted(puzzle.total())
-  report(missed_total, "this figure has {found}, the nearest to {options.total} that was found")
+  report(missed_total, match source {
+    :seeded(_) => "this figure has {found}, the nearest to {total} that was found"
+    :drawn(_) => "this figure has {found}, and not {total}"
+  })
 }

@@ -1,5 +1,5 @@
 // These tests run the real main on a simulated machine.
-import server/scenarios { CommandResult, read_file, run_command }
+import server/scenarios { CommandResult, read_file, run_command, write_file }
 import ./model
 import ./reader
 
@@ -162,4 +162,139 @@ test "`lines` gives the segments of the puzzle's figure" with scenarios {
     missed = run_command("lines -n 0")
     expect (missed.exit_code, missed.stdout) == (1, "0,624 360,0\n0,624 720,624\n360,0 720,624\n")
   })
+}
+
+const star = """
+  # A star in a pentagon
+  10,0 20,7 16,19 4,19 0,7 10,0
+
+  10,0 16,19 0,7 20,7 4,19 10,0  # the star
+
+  """
+
+const forty_squares = "0,0 0,8\n0,0 8,0\n2,0 2,8\n0,2 8,2\n4,0 4,8\n0,4 8,4\n6,0 6,8\n0,6 8,6\n"
+  + "8,0 8,8\n0,8 8,8\n3,1 5,1 5,3 3,3 3,1\n3,5 5,5 5,7 3,7 3,5\n"
+
+fn run_on(figure: Str, arguments: Str) -> CommandResult {
+  write_file("figure.txt", figure)
+  run_command("{arguments} --figure figure.txt")
+}
+
+test "a file's figure is counted, with no default total" with scenarios {
+  with_tool(() => {
+    expect run_on(star, each("count", "count -n 35")) == CommandResult {
+      stdout: "35 triangles\n1 region: 10\n2 regions: 10\n3 regions: 10\n5 regions: 5\n",
+    }
+
+    expect run_on(forty_squares, "count --shape squares") == CommandResult {
+      stdout: "40 squares\nArea 1: 8\nArea 4: 18\nArea 16: 9\nArea 36: 4\nArea 64: 1\n",
+    }
+
+    expect run_on("3,3 9,3", "count") == CommandResult { stdout: "0 triangles\n" }
+    expect run_on("0,0 9,0 0,9 0,0\n1,1 3,1 1,3 1,1\n9,9 9,5 5,9 12,9", "count")
+      == CommandResult { stdout: "3 triangles\n1 region: 2\n2 regions: 1\n" }
+  })
+}
+
+test "a file with another total is still counted, and both totals are told" with scenarios {
+  pinwheel = "0,0 2,0 2,2 0,2 0,0\n0,0 2,1\n2,0 1,2\n2,2 0,1\n0,2 1,0\n"
+  with_tool(() => {
+    expect run_on(pinwheel, "count --shape squares -n 24") == CommandResult {
+      exit_code: 1,
+      stdout: "2 squares\nArea 4/5: 1\nArea 4: 1\n",
+      stderr: "how-many: this figure has 2 squares, and not 24\n",
+    }
+  })
+}
+
+test "`lines` merges a file's pieces, and keeps its coordinates" with scenarios {
+  pieces = "12,9 8,9\n8,5 4,9 6,9\n5,9 9,9\n12,9 10,7 8,5\n8,9 8,5\n8,5 8,9\n"
+  with_tool(() => {
+    expect run_on(pieces, "lines")
+      == CommandResult { stdout: "4,9 8,5\n4,9 12,9\n8,5 8,9\n8,5 12,9\n" }
+  })
+}
+
+test "a refused file prints nothing, and leaves the file at --out alone" with scenarios {
+  (figure, options, exit_code, message) = each(
+    (
+      "360,0 720,624 0,624 360,0\n360,0 360,620\n",
+      "",
+      4,
+      "lines 1 and 2: strokes almost meet at 360,620",
+    ),
+    (
+      "0,0 10,0 10,10 0,10 0,0\n9,0 9,10\n",
+      "--shape squares",
+      4,
+      "lines 1 and 2: there's a near square, with corners at 0,0 9,0 9,10 0,10",
+    ),
+    (
+      "# A roof\n0,4 4,0 8,4 0,4\n4,0 4.5,4\n",
+      "",
+      2,
+      "line 3: a point is two whole numbers from 0 to 720, as in 4,0",
+    ),
+    ("", "", 2, "the figure has no stroke"),
+    ("# 0,0 1,1\n\n", "", 2, "the figure has no stroke"),
+    (star, "--seed 1", 2, "--figure can't go with --seed or --frame (see --help)"),
+    (star, "--frame triangle", 2, "--figure can't go with --seed or --frame (see --help)"),
+  )
+
+  refusal = CommandResult { exit_code, stderr: "how-many: {message}\n" }
+  with_tool(() => {
+    write_file("kept", "as it was")
+    for sheet in Sheet.all {
+      expect run_on(figure, "{sheet.name} {options}") == refusal
+      expect run_on(figure, "{sheet.name} {options} -o kept") == refusal
+    }
+
+    expect saved("kept") == "as it was"
+  })
+}
+
+test "a file that can't be read is reported" with scenarios {
+  with_tool(() => {
+    message = "how-many: couldn't read the figure: \"none.txt\": no such file or folder\n"
+    expect run_command("key --figure none.txt") == CommandResult { exit_code: 2, stderr: message }
+  })
+}
+
+test "a file may have 5,000 points, and no more" with scenarios {
+  most = "0,0 1,0\n".repeat(2499)
+  with_tool(() => {
+    expect run_on(most + "0,0 1,0", "lines") == CommandResult { stdout: "0,0 1,0\n" }
+    expect run_on(most + "0,0 1,0 0,0", "lines")
+      == CommandResult { exit_code: 2, stderr: "how-many: the figure has over 5,000 points\n" }
+    expect run_on(most + most + "0,0", "lines").stderr.contains("line 4999:")
+  })
+}
+
+test "a file's `lines` give the same output as the file" with scenarios {
+  (figure, kind) = each((star, Kind.triangles), (forty_squares, Kind.squares))
+  with_tool(() => {
+    again = run_on(figure, "lines --shape {kind.name}").stdout
+    command = "{each(Sheet.all).name} --shape {kind.name}"
+    expect run_on(again, command) == CommandResult { stdout: run_on(figure, command).stdout }
+  })
+}
+
+test "a seeded figure's `lines` are read back with the same lines and shapes" with scenarios {
+  (frame, shape) = each(
+    ("triangle", "triangles"),
+    ("square", "triangles"),
+    ("hexagon", "triangles"),
+    ("square", "squares"),
+  )
+  with_tool(() => {
+    seeded = "--frame {frame} --shape {shape} -n 19 -s 4"
+    kept = "--figure kept.txt --shape {shape} -n 19"
+    expect run_command("lines {seeded} -o kept.txt") == CommandResult {}
+    expect printed("lines {kept}") == saved("kept.txt")
+    expect shaded_shapes(printed("key {kept}")) == shaded_shapes(printed("key {seeded}"))
+  })
+}
+
+fn shaded_shapes(sheet: Str) -> List<List<(F64, F64)>> {
+  reader.thumbnails(sheet).map(picture => reader.shaded_corners(picture).sorted()).sorted()
 }
