@@ -23,11 +23,28 @@ pub fn accept(text: [u8], kind: Kind) -> (Puzzle, Drawing) uses nothing {
   }
 
   if drawn.is_empty() { fail Refusal.unusable("the figure has no stroke") }
-  if drawn.sum(stroke => stroke.pieces.size + 1) > max_points {
-    fail Refusal.unusable("the figure has over {max_points.with_commas()} points")
+
+  // `lines` prints two points for each segment, so it can pass the limit where the editor's own
+  // file didn't. What it prints still has to be read back, and that's the only exception.
+  piece_count = drawn.sum(stroke => stroke.pieces.size)
+  is_over_limit = piece_count + drawn.size > max_points
+  if piece_count > max_points { fail too_many_points() }
+  drawing = Drawing.of(drawn)
+  if is_over_limit and text != strokes.print(drawing.figure.segments).bytes {
+    fail too_many_points()
   }
 
-  drawing = Drawing.of(drawn)
-  puzzle = drawing.puzzle(kind) catch fault { fail Refusal.rejected(blame.message(drawing, fault)) }
+  puzzle = drawing.puzzle(kind) catch fault {
+    fail if is_over_limit {
+      too_many_points()
+    } else {
+      Refusal.rejected(blame.message(drawing, fault))
+    }
+  }
+
   (puzzle, drawing)
+}
+
+fn too_many_points() -> Refusal {
+  :unusable("the figure has over {max_points.with_commas()} points")
 }
