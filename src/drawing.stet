@@ -1,4 +1,5 @@
 // A figure that an editor drew, in the coordinates of their file.
+import ./fault { Fault }
 import ./figure { Figure, is_inked, keeps_links }
 import ./geometry { Point, Segment }
 import ./puzzle { Puzzle }
@@ -31,6 +32,8 @@ pub fn Drawing.puzzle(self, kind: Kind) -> Puzzle {
   claim if succeeds {
     result.kind == kind and result.figure.is_enlargement(@figure, @zoom)
   }
+
+  claim if fails Fault(found) { found.is_in(@figure.enlarged(@zoom), kind) }
 
   Puzzle.of(@figure.enlarged(@zoom), kind)
 }

@@ -18,6 +18,14 @@ pub fn accept(text: [u8], kind: Kind) -> (Puzzle, Drawing) uses nothing {
       and puzzle.kind == kind
   }
 
+  // A file that's well formed and within the limit is only refused for a fault in its figure.
+  claim if fails Refusal(:rejected(_)) { Drawing.puzzle failed }
+  claim if strokes.parse(text) returns given
+      and 0 < given.size
+      and given.sum(stroke => stroke.pieces.size) + given.size <= 5000 {
+    never fails Refusal(:unusable(_))
+  }
+
   drawn = strokes.parse(text) catch bad {
     fail Refusal.unusable("line {bad.line_number}: {bad.mistake.message}")
   }

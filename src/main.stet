@@ -71,6 +71,8 @@ fn report(exit_code: u8, message: Str) -> u8 {
 
 // Reads the figure from its file, or else searches for one.
 fn Options.puzzle(self) -> (Puzzle, Source) {
+  claim if @figure is none { intake.accept never called } else { search.make never called }
+
   if @figure is some(file) {
     (puzzle, drawing) = intake.accept(io.read(file.path()), @shape)
     return (puzzle, :drawn(drawing))
