@@ -22,3 +22,8 @@ test "$(grep -c 'class="thumbnail"' squares.svg)" = 40
 # The rule on near squares leaves a key for triangles as it was, to the byte, even in this frame.
 "$PROGRAM" key --frame square -n 44 -s 3 -o triangles.svg
 test "$(cksum < triangles.svg)" = "644294949 22182"
+
+# Nor has --figure changed a byte of a seeded puzzle or key.
+test "$(cksum < puzzle.svg)" = "812106557 1125"
+test "$(cksum < key.svg)" = "735613828 14212"
+test "$(cksum < squares.svg)" = "3244017288 19940"
