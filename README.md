@@ -9,7 +9,9 @@ Build it with `stet release -o out/how-many`. Then:
     out/how-many key --total 27 --seed 8 -o key.svg
     out/how-many key --shape squares --total 40 > squares.svg
 
-Give `puzzle` and `key` the same options, and they draw the same figure.
+Two more commands give text. `count` prints the total and the key's groups, for a newsletter, and
+`lines` prints the figure as a file that you can keep or change. Give any of the four the same
+options, and they use the same figure.
 
 A puzzle about squares has no oblong that could pass for one: each oblong's short side is less than
 nine tenths of its long side, which is proved. **A square puzzle that was made before this rule
@@ -19,16 +21,49 @@ figure. Triangle puzzles and their keys haven't changed.
 | Option | What it chooses | Default |
 |-|-|-|
 | `--shape` | `triangles` or `squares` | `triangles` |
+| `--figure` | a file with a figure of your own. It can't go with `--seed` or `--frame` | a seeded figure |
 | `--frame` | `triangle`, `square` or `hexagon`. Squares need `square` | the shape that's counted |
-| `-n`, `--total` | how many shapes to aim for | 24 |
+| `-n`, `--total` | how many shapes to aim for, or to expect of your own figure | 24, or none with `--figure` |
 | `-s`, `--seed` | which figure to make | 1 |
 | `-o`, `--out` | the file to save | standard output |
 
 Totals up to 200 take a second or two at most. One that no figure can hold takes up to a minute.
 The most squares that the search finds is about 1,300, as measured with seeds 1 to 3.
 
-It exits with 0 if the figure has the requested total, and with 1 if it wrote the nearest that it
-found. 2 means a wrong option, and 3 that the file couldn't be saved.
+It exits with 0 if all went well, and with 1 if it wrote a figure that misses the requested total.
+2 means a wrong option or a `--figure` file that can't be used, 3 that the output couldn't be saved,
+and 4 that your figure is rejected.
+
+## A figure of your own
+Draw it on graph paper, and write each stroke on a line, as the points that it goes through. Save
+this as star.txt:
+
+    # A star in a pentagon
+    10,0 20,7 16,19 4,19 0,7 10,0
+    10,0 16,19 0,7 20,7 4,19 10,0  # the star
+
+Then make its puzzle, its key with 35 thumbnails, and its answer:
+
+    $ out/how-many puzzle --figure star.txt -o puzzle.svg
+    $ out/how-many key --figure star.txt -o key.svg
+    $ out/how-many count --figure star.txt
+    35 triangles
+    1 region: 10
+    2 regions: 10
+    3 regions: 10
+    5 regions: 5
+
+A point is `x,y`, each from 0 to 720, and y grows downward. A file may have 5,000 points. **A stroke
+can only end, or turn, on whole coordinates,** though strokes may cross anywhere. To end one halfway
+between two, double every number in the file.
+
+No frame is added. The figure is enlarged by the largest whole factor that keeps it within 720 by
+720, and then has to be as legible as a seeded one. The key gives a square's area in your file's
+units. If you add the stroke `0,22 10,22 20,23`, the figure is rejected:
+
+    how-many: line 4: strokes make a shallow angle at 10,22
+
+To change a seeded figure, start from `out/how-many lines --total 27 --seed 8 -o mine.txt`.
 
 ## What's proved
 src/ruler.stet says what a triangle, a square, a near square, a distance, an angle and a width are,
@@ -44,8 +79,9 @@ agree with it.
   merged segment, then exactly one counted shape runs around those corners.
 - Whatever is counted has corners that form a triangle or a square, with its sides on the figure.
 
-**Which figures are rejected,** in a frame that's 720 wide. Each of these rejects one, and nothing
-else does. A sheet can only be drawn from a figure that has passed.
+**Which figures are rejected,** in a frame that's 720 wide, or once your own is enlarged. Each of
+these rejects one, and nothing else does. The fault that's found is really in the figure. A sheet
+can only be drawn from a figure that has passed.
 - A line comes within less than 18 of a crossing, or of another line's end, without touching it.
 - Two lines meet at a slope of less than 1 in 6.
 - A counted triangle is less than 30 wide in some direction, or a counted square's side is under 30.
@@ -53,14 +89,20 @@ else does. A sheet can only be drawn from a figure that has passed.
   with each side on a merged segment. That's an oblong whose short side is at least nine tenths of
   its long side.
 
+**Your own figure,** from the strokes that were read. Reading them is only tested.
+- Its merged segments have just the ink of your strokes. The figure that's counted has those
+  segments and no others, all moved alike and enlarged by the largest whole factor that fits.
+- A file with a stroke, no bad line and at most 5,000 points is only refused for a fault above.
+
 **The key, the search and the command**
 - The key's layout has one place for each counted shape, and as many places as the total. No two of
   them overlap, and all are within the layout's bounds. The proof stops there, before the SVG.
 - Of all the figures that the search tries and doesn't reject, none is nearer to the requested total
   than the one that it returns. One that it never tried may be.
 - The command never exits with 0 after making a figure that misses the requested total.
-- If it exits with 0 or 1, it has searched just once, and its write has succeeded. Any sheet that it
-  draws is of the figure that the search returned.
+- If it exits with 0 or 1, it has searched just once or taken in just one file, and its write has
+  succeeded. Any puzzle, key or count is of that figure. With `--figure` it never searches.
+- If it exits with 2 or 4, it hasn't begun to print or save its output.
 
 The proofs are about calls that return. They don't rule out a crash, or show that the search ends.
 Some arithmetic and indexes are checked at run time, as is that a bare frame is accepted.
@@ -78,6 +120,9 @@ Some arithmetic and indexes are checked at run time, as is that a bare frame is 
   for a miss.
 - The whole count from loose pieces to shapes, in one go, against well-known puzzles and a slow
   model that merges nothing and looks for corners. It looks for near squares too.
+- Reading a file, and naming its first bad line. The words, line numbers and place in a rejection.
+- That files with the same ink give the same output, what `count` and `lines` print, and that what
+  `lines` prints is read back with the same lines and shapes.
 
 Two scripts are run by hand: `slow/largest.sh` tries the largest totals, and `slow/squares.sh` the
 totals of squares up to 200.
