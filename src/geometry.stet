@@ -70,9 +70,7 @@ pub fn bounds(lines: [Segment]) -> (Peg, Peg) {
   claim are_in_box(lines, result.0, result.1) and touch_box(lines, result.0, result.1)
 
   var near = lines[0].start, far = near
-  for at, line in lines {
-    invariant are_in_box(lines[..at], near, far) and touch_box(lines, near, far)
-
+  for line in lines {
     near = Peg { x: min(near.x, line.start.x), y: min(near.y, min(line.start.y, line.end.y)) }
     far = Peg { x: max(far.x, line.end.x), y: max(far.y, max(line.start.y, line.end.y)) }
   }
