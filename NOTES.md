@@ -1,10 +1,12 @@
 # Notes
 
 ## Open question
-- Should the limit on a file be 5,000 pieces, and not 5,000 points? A mesh of zigzags that's drawn
-  with 2,888 points has 2,812 segments, so `lines` prints 5,624 points, and the limit clashes with
-  rule 12. For now the rule wins, on just those files: one that's over the limit is still taken if
-  it has at most 5,000 lines, is byte for byte what `lines` prints, and its figure isn't rejected.
+- What should happen when the pen is too wide for the figure? Lines may miss by just 18, and a pen
+  of 20 can fill in a counted triangle, so `--pen` up to 24 clashes with rules 4 and 5. Rule 13
+  forbids choosing another figure. For now the rules win, on just those sheets: they're refused,
+  and the message gives the widest pen that fits. The white that has to be left is 4, as wide as
+  the thinnest line. Is that enough for large print, and would you rather have a thinner pen chosen
+  for you?
 
 ## Rules that must always hold
 1. No reader can find a triangle or a square in the figure that the key missed, even one that's
@@ -24,6 +26,8 @@
 11. All that's promised of a seeded figure's count, key and legibility holds for mine.
 12. What `lines` prints, read back by `--figure` for the same shape, is accepted and has the same
     lines and shapes.
+13. The pen never changes which figure I get, or its total, so a bold puzzle matches a key that was
+    made with no `--pen`.
 
 ## Other rules
 - A seeded figure's frame is part of it, and counts if it's the shape that's asked for. Squares
@@ -56,10 +60,18 @@
 - A coordinate is just digits, and may have leading zeros. A comment may be in any encoding. A byte
   order mark makes a bad line, and so does a carriage return that no line feed follows, even in a
   comment, where it could hide a stroke.
-- A point counts toward the 5,000 each time it's written. A bad line is reported before that limit.
+- A piece counts toward a file's 5,000 each time it's written. A bad line is reported before that
+  limit, and a fault in the figure after it.
 - A rejection names the file's lines that have ink in the fault, and not those that only carry the
   same segment on. It gives a point or a shape's corners, rounded to two decimal places.
 - A file's figure is centered across the puzzle and each thumbnail, at a seeded figure's scale.
   However tall or flat it is, nothing overlaps or leaves the page. A long heading gets two columns.
+- `--pen N` is in the enlarged figure's units. The puzzle's lines and the thumbnails' are N wide, the
+  key's large figure's are N + 1, and a shaded shape's outline is N + 5. Nothing else depends on it.
+- A sheet's widest lines (N on the puzzle, N + 1 on the key) have to leave 4 of white. So that width
+  plus 4 has to fit between a line and each end or crossing that it misses, and as a circle inside
+  each triangle, even if squares are counted. Otherwise the command exits with 2, even after a miss.
+  A key may thus need a pen that's 1 thinner than its puzzle's.
+- The default pen fits every figure, and `count` and `lines` take any pen from 4 to 24.
 - In `count`, the total has commas as in the key (`1,240 squares`). An area or a group's count has
   none.
