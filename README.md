@@ -53,9 +53,10 @@ Then make its puzzle, its key with 35 thumbnails, and its answer:
     3 regions: 10
     5 regions: 5
 
-A point is `x,y`, each from 0 to 720, and y grows downward. A file may have 5,000 points. **A stroke
-can only end, or turn, on whole coordinates,** though strokes may cross anywhere. To end one halfway
-between two, double every number in the file.
+A point is `x,y`, each from 0 to 720, and y grows downward. A file may have 5,000 pieces, each of
+which runs from one point of a stroke to the next. **A stroke can only end, or turn, on whole
+coordinates,** though strokes may cross anywhere. To end one halfway between two, double every
+number in the file.
 
 No frame is added. The figure is enlarged by the largest whole factor that keeps it within 720 by
 720, and then has to be as legible as a seeded one. The key gives a square's area in your file's
@@ -92,7 +93,8 @@ can only be drawn from a figure that has passed.
 **Your own figure,** from the strokes that were read. Reading them is only tested.
 - Its merged segments have just the ink of your strokes. The figure that's counted has those
   segments and no others, all moved alike and enlarged by the largest whole factor that fits.
-- A file with a stroke, no bad line and at most 5,000 points is only refused for a fault above.
+- A file with a stroke, no bad line and at most 5,000 pieces is only refused for a fault above. One
+  with more pieces is never taken.
 
 **The key, the search and the command**
 - The key's layout has one place for each counted shape, and as many places as the total. No two of

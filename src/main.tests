@@ -260,13 +260,24 @@ test "a file that can't be read is reported" with scenarios {
   })
 }
 
-test "a file may have 5,000 points, and no more" with scenarios {
-  most = "0,0 1,0\n".repeat(2499)
+test "a file may have 5,000 pieces, and no more" with scenarios {
+  most = each(
+    "0,0 1,0 1,1 0,1 0,0\n".repeat(1250),
+    "0,0 1,0\n1,0 1,1\n1,1 0,1\n0,1 0,0\n".repeat(1250),
+    "0,0" + " 1,0 1,1 0,1 0,0".repeat(1250) + "\n",
+  )
+
   with_tool(() => {
-    expect run_on(most + "0,0 1,0", "lines") == CommandResult { stdout: "0,0 1,0\n" }
-    expect run_on(most + "0,0 1,0 0,0", "lines")
-      == CommandResult { exit_code: 2, stderr: "how-many: the figure has over 5,000 points\n" }
-    expect run_on(most + most + "0,0", "lines").stderr.contains("line 4999:")
+    expect run_on(most, "count --shape squares")
+      == CommandResult { stdout: "1 square\nArea 1: 1\n" }
+    expect run_on(most + "0,0 1,1\n", "count")
+      == CommandResult { exit_code: 2, stderr: "how-many: the figure has over 5,000 pieces\n" }
+  })
+}
+
+test "a bad line is reported before the limit on pieces" with scenarios {
+  with_tool(() => {
+    expect run_on("0,0 1,0\n".repeat(5001) + "0,0", "lines").stderr.contains("line 5002:")
   })
 }
 

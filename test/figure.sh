@@ -26,19 +26,21 @@ awk 'BEGIN {
   }
 }' > mesh
 
-# Its lines have 5,624 points, and are read back all the same.
+# What `lines` prints is read back, in any order.
 "$PROGRAM" lines --figure mesh -o kept
 test "$(wc -l < kept)" -eq 2812
 "$PROGRAM" lines --figure kept -o again
 cmp kept again
-
-# Nothing that `lines` wouldn't print gets past the limit, even if it's laid out alike.
 sort -r kept > shuffled
-refused 2 'over 5,000 points' --figure shuffled
-awk 'BEGIN { for (x = 0; x < 150; x += 3) for (y = 0; y < 51; y++) print x "," y, x + 1 "," y }' > dashes
-refused 2 'over 5,000 points' --figure dashes
-head -n 2500 dashes > fewer
-refused 4 'almost meet' --figure fewer --shape squares
+"$PROGRAM" lines --figure shuffled -o again
+cmp kept again
+
+# A file is judged if it has 5,000 pieces, and not if it has one more.
+awk 'BEGIN { for (x = 0; x < 300; x += 3) for (y = 0; y < 51; y++) print x "," y, x + 1 "," y }' > dashes
+head -n 5001 dashes > over
+refused 2 'over 5,000 pieces' --figure over
+head -n 5000 dashes > most
+refused 4 'almost meet' --figure most --shape squares
 
 # A grid with diagonals has more triangles than any seeded figure.
 awk 'BEGIN {
