@@ -25,6 +25,7 @@ figure. Triangle puzzles and their keys haven't changed.
 | `--frame` | `triangle`, `square` or `hexagon`. Squares need `square` | the shape that's counted |
 | `-n`, `--total` | how many shapes to aim for, or to expect of your own figure | 24, or none with `--figure` |
 | `-s`, `--seed` | which figure to make | 1 |
+| `--pen` | how wide the lines are, from 4 to 24, where a frame is 720 wide | 4 |
 | `-o`, `--out` | the file to save | standard output |
 
 Totals up to 200 take a second or two at most. One that no figure can hold takes up to a minute.
@@ -33,6 +34,15 @@ The most squares that the search finds is about 1,300, as measured with seeds 1 
 It exits with 0 if all went well, and with 1 if it wrote a figure that misses the requested total.
 2 means a wrong option or a `--figure` file that can't be used, 3 that the output couldn't be saved,
 and 4 that your figure is rejected.
+
+## Bolder lines
+Printed 9 cm wide, a figure's lines are half a millimeter thick. For large print or a photocopy,
+`--pen 8` makes them 1 mm, and `--pen 24` makes them 3 mm:
+
+    out/how-many puzzle --total 27 --seed 8 --pen 12 -o bold.svg
+
+The pen never changes the figure or its total, so a bold puzzle matches a key that was made with no
+`--pen`. It works with `--figure` too, and `count` and `lines` take it and ignore it.
 
 ## A figure of your own
 Draw it on graph paper, and write each stroke on a line, as the points that it goes through. Save

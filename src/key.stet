@@ -6,7 +6,7 @@ import ./puzzle { Puzzle }
 import ./shapes { Kind }
 import ./sizes
 import ./source { Source }
-import ./svg { Font }
+import ./svg { Font, PenWidth }
 
 const margin = 40
 const figure_width = 312
@@ -16,7 +16,7 @@ const title_height = 160  // With the lines above and below it.
 const shade = "#ffb627"
 const edge = "#b93a06"
 
-pub fn draw(puzzle: Puzzle, source: Source) -> Text {
+pub fn draw(puzzle: Puzzle, source: Source, pen: PenWidth = svg.default_pen) -> Text {
   figure = puzzle.figure
   title = puzzle.kind.counted(puzzle.total())
   figure_height = svg.height_at(figure, figure_width)
@@ -26,7 +26,7 @@ pub fn draw(puzzle: Puzzle, source: Source) -> Text {
   banner = [
     svg.define_figure(figure),
     svg.place(figure, margin, middle - figure_height / 2, figure_width, [
-      svg.show_figure(svg.ink, 5),
+      svg.show_figure(svg.ink, pen + 1),
     ]),
     svg.text(title_left, middle - 64, faint, "How many {puzzle.kind.name}? {key_name(source)}"),
     svg.text(title_left, middle + 4, Font { size: 64, weight: "bold" }, title),
@@ -37,7 +37,7 @@ pub fn draw(puzzle: Puzzle, source: Source) -> Text {
   top = banner_height + 2 * margin
   page = layout.arrange(puzzle, source, svg.height_at(figure, thumbnail_width))
   headings = page.headings.map(each_heading => heading(puzzle.kind, each_heading))
-  thumbnails = List.filled_by(page.cells.size, at => thumbnail(figure, page.cells[at], at + 1))
+  thumbnails = List.filled_by(page.cells.size, at => thumbnail(figure, page.cells[at], at + 1, pen))
   answers: Html = """
     <g transform="translate({margin} {top})">
     {svg.lines(headings + thumbnails)}</g>
@@ -71,17 +71,17 @@ fn heading(kind: Kind, at: Heading) -> Html {
 
 // The shading goes under the figure, so that its regions show. The outline goes on top, so that the
 // shape still stands out in a black and white print.
-fn thumbnail(figure: Figure, cell: Cell, number: Int) -> Html {
+fn thumbnail(figure: Figure, cell: Cell, number: Int, pen: PenWidth) -> Html {
   points = cell.shape.corners(figure).map(corner => svg.coordinates(corner.floats())).join(" ")
   shading: Html = """
     <polygon points="{points}" fill="{shade}"/>
     """
   outline: Html = """
-    <polygon points="{points}" fill="none" stroke="{edge}" stroke-width="9" stroke-linejoin="round"/>
+    <polygon points="{points}" fill="none" stroke="{edge}" stroke-width="{pen + 5}" stroke-linejoin="round"/>
     """
   picture = svg.place(figure, cell.x, cell.y, thumbnail_width, [
     shading,
-    svg.show_figure(svg.faint_ink, 4),
+    svg.show_figure(svg.faint_ink, pen),
     outline,
   ])
   baseline = cell.y + svg.height_at(figure, thumbnail_width) + 19

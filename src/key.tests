@@ -266,3 +266,8 @@ test "a long area has room for its heading, whichever column it falls in" {
   expect summary(puzzle, source).ends_with("Area 139249131921/556961: 1\nArea 516961: 1\n")
   check_page(puzzle, source)
 }
+
+test "the widest pen stays on the page, and clear of the words and the next thumbnail" {
+  drawing = if each(false, true) { each_odd_figure() } else { drawing_of(flag()) }
+  Paper.of(draw(drawing.puzzle(each(Kind.all)), :drawn(drawing), 24)).check_nothing_is_hidden()
+}

@@ -10,6 +10,7 @@ import ./search { Request, Total }
 import ./shapes { Kind }
 import ./source { Source }
 import ./strokes
+import ./svg { PenWidth }
 
 // Makes a shape-counting puzzle, as SVG. The same options always give the same figure.
 data Options {
@@ -19,6 +20,7 @@ data Options {
   frame: Frame?,  // the figure's outline, which by default is the shape that's counted
   total: Total?,  // how many shapes to aim for (24 by default), or to expect of --figure
   seed: Int?,  // which figure to make (1 by default)
+  pen: PenWidth = svg.default_pen,  // the lines' width, from 4 to 24, where a frame is 720 wide
   out: cli.File?,  // where to save the sheet, which is otherwise printed
 }
   where figure is none or (seed is none and frame is none),
@@ -38,6 +40,7 @@ Options is cli.Cli {
   frame as "--frame",
   total as "-n --total",
   seed as "-s --seed",
+  pen as "--pen",
   out as "-o --out"
 }
 
@@ -82,10 +85,10 @@ fn Options.puzzle(self) -> (Puzzle, Source) {
   (search.make(request), :seeded(request.seed))
 }
 
-fn Sheet.text(self, puzzle: Puzzle, source: Source) -> Text {
+fn Sheet.text(self, puzzle: Puzzle, source: Source, pen: PenWidth) -> Text {
   match self {
-    :puzzle => question.draw(puzzle, source)
-    :key => key.draw(puzzle, source)
+    :puzzle => question.draw(puzzle, source, pen)
+    :key => key.draw(puzzle, source, pen)
     :count => key.summary(puzzle, source)
     :lines => match source {
       :seeded(_) => strokes.print(puzzle.figure.segments)
@@ -117,8 +120,8 @@ fn main() -> u8 {
   claim if result == unusable_file or result == rejected_figure { io.save_or_print never called }
   claim never uses Stdout except [io.save_or_print, cli.read, cli.report]
 
-  claim before question.draw(drawn, _) { was_made(drawn) }
-  claim before key.draw(drawn, _) { was_made(drawn) }
+  claim before question.draw(drawn, _, _) { was_made(drawn) }
+  claim before key.draw(drawn, _, _) { was_made(drawn) }
   claim before key.summary(counted, _) { was_made(counted) }
 
   options = cli.read<Options>("how-many") catch e { return cli.report(e) }
@@ -130,7 +133,7 @@ fn main() -> u8 {
     }
   }
 
-  output = options.sheet.text(puzzle, source)
+  output = options.sheet.text(puzzle, source, options.pen)
   io.save_or_print(options.out?.path(), add => add(output)) catch e {
     return report(write_failed, "couldn't write the sheet: {e}")
   }

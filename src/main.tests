@@ -59,6 +59,10 @@ test "a wrong option makes no sheet" with scenarios {
   (arguments, message) = each(
     ("", "a command is needed"),
     ("puzzle -n -1", "--total: can't be negative"),
+    ("puzzle --pen 25", "--pen: has to be from 4 to 24"),
+    ("key --pen 3", "--pen: has to be from 4 to 24"),
+    ("count --pen -4", "--pen: has to be from 4 to 24"),
+    ("lines --pen 4.5", "--pen has to be an integer"),
     ("puzzle --shape circles", "--shape has to be one of triangles, squares"),
     ("puzzle --shape squares --frame hexagon", "squares need --frame square"),
   )
@@ -308,4 +312,88 @@ test "a seeded figure's `lines` are read back with the same lines and shapes" wi
 
 fn shaded_shapes(sheet: Str) -> List<List<(F64, F64)>> {
   reader.thumbnails(sheet).map(picture => reader.shaded_corners(picture).sorted()).sorted()
+}
+
+const roof = "0,4 4,0 8,4 0,4\n4,0 4,4\n"
+
+const bold_puzzle = """
+  <svg xmlns="http://www.w3.org/2000/svg" xmlns:xlink="http://www.w3.org/1999/xlink" width="800" height="564" viewBox="0 0 800 564" font-family="Helvetica, Arial, sans-serif">
+  <title>How many triangles?</title>
+  <rect width="800" height="564" fill="#ffffff"/>
+  <defs><g id="figure" stroke-linecap="round">
+  <line x1="0" y1="360" x2="360" y2="0"/>
+  <line x1="0" y1="360" x2="720" y2="360"/>
+  <line x1="360" y1="0" x2="360" y2="360"/>
+  <line x1="360" y1="0" x2="720" y2="360"/>
+  </g></defs>
+  <text x="400" y="66" font-size="40" font-weight="bold" text-anchor="middle" fill="#1f2933">How many triangles?</text>
+  <text x="400" y="102" font-size="18" font-weight="normal" text-anchor="middle" fill="#66727f">Count them at every size and tilt, including those made of smaller regions.</text>
+  <g transform="translate(40 140) scale(1)"><use xlink:href="#figure" stroke="#1f2933" stroke-width="24"/></g>
+  </svg>
+
+  """
+
+const bold_key = """
+  <svg xmlns="http://www.w3.org/2000/svg" xmlns:xlink="http://www.w3.org/1999/xlink" width="1064" height="436" viewBox="0 0 1064 436" font-family="Helvetica, Arial, sans-serif">
+  <title>3 triangles</title>
+  <rect width="1064" height="436" fill="#ffffff"/>
+  <defs><g id="figure" stroke-linecap="round">
+  <line x1="0" y1="360" x2="360" y2="0"/>
+  <line x1="0" y1="360" x2="720" y2="360"/>
+  <line x1="360" y1="0" x2="360" y2="360"/>
+  <line x1="360" y1="0" x2="720" y2="360"/>
+  </g></defs>
+  <g transform="translate(40 42) scale(0.4333)"><use xlink:href="#figure" stroke="#1f2933" stroke-width="11"/></g>
+  <text x="392" y="56" font-size="18" font-weight="normal" text-anchor="start" fill="#66727f">How many triangles? The key</text>
+  <text x="392" y="124" font-size="64" font-weight="bold" text-anchor="start" fill="#1f2933">3 triangles</text>
+  <text x="392" y="168" font-size="18" font-weight="normal" text-anchor="start" fill="#66727f">Each is shaded below in a thumbnail of its own.</text>
+  <text x="392" y="194" font-size="18" font-weight="normal" text-anchor="start" fill="#66727f">They&#39;re grouped by how many regions they&#39;re made of.</text>
+  <g transform="translate(40 240)">
+  <g class="heading"><rect x="0" y="0" width="312" height="2" fill="#1f2933"/><text x="0" y="26" font-size="13" font-weight="bold" text-anchor="start" fill="#1f2933">1 region</text><text x="0" y="46" font-size="13" font-weight="normal" text-anchor="start" fill="#66727f">2 triangles</text></g>
+  <g class="heading"><rect x="336" y="0" width="144" height="2" fill="#1f2933"/><text x="336" y="26" font-size="13" font-weight="bold" text-anchor="start" fill="#1f2933">2 regions</text><text x="336" y="46" font-size="13" font-weight="normal" text-anchor="start" fill="#66727f">1 triangle</text></g>
+  <g class="thumbnail"><g transform="translate(0 66) scale(0.2)"><polygon points="0,360 360,360 360,0" fill="#ffb627"/><use xlink:href="#figure" stroke="#66727f" stroke-width="10"/><polygon points="0,360 360,360 360,0" fill="none" stroke="#b93a06" stroke-width="15" stroke-linejoin="round"/></g><text x="72" y="157" font-size="13" font-weight="normal" text-anchor="middle" fill="#1f2933">1</text></g>
+  <g class="thumbnail"><g transform="translate(168 66) scale(0.2)"><polygon points="360,360 360,0 720,360" fill="#ffb627"/><use xlink:href="#figure" stroke="#66727f" stroke-width="10"/><polygon points="360,360 360,0 720,360" fill="none" stroke="#b93a06" stroke-width="15" stroke-linejoin="round"/></g><text x="240" y="157" font-size="13" font-weight="normal" text-anchor="middle" fill="#1f2933">2</text></g>
+  <g class="thumbnail"><g transform="translate(336 66) scale(0.2)"><polygon points="0,360 720,360 360,0" fill="#ffb627"/><use xlink:href="#figure" stroke="#66727f" stroke-width="10"/><polygon points="0,360 720,360 360,0" fill="none" stroke="#b93a06" stroke-width="15" stroke-linejoin="round"/></g><text x="408" y="157" font-size="13" font-weight="normal" text-anchor="middle" fill="#1f2933">3</text></g>
+  </g>
+  </svg>
+
+  """
+
+test "a file's figure is drawn with the pen that was chosen" with scenarios {
+  with_tool(() => {
+    expect run_on(roof, "puzzle --pen 24") == CommandResult { stdout: bold_puzzle }
+    expect run_on(roof, "key --pen 10") == CommandResult { stdout: bold_key }
+  })
+}
+
+// Takes a sheet that was made with no --pen. The widest go first, so that none is changed twice.
+fn thickened(sheet: Str, pen: Int) -> Text {
+  var bold = copy sheet
+  for extra in [5, 1, 0] {
+    bold = bold.replace("stroke-width=\"{4 + extra}\"", "stroke-width=\"{pen + extra}\"")
+  }
+
+  bold
+}
+
+test "the pen changes the widths of strokes, and nothing else" with scenarios {
+  options = each("-n 7", "--shape squares -n 9 -s 2", "--figure star.txt")
+  command = "{each(Sheet.all).name} {options}"
+  with_tool(() => {
+    write_file("star.txt", star)
+    plain = printed(command)
+    for pen in [4, 5, 13, 24] {
+      expect printed("{command} --pen {pen}") == thickened(plain, pen)
+    }
+  })
+}
+
+test "`count` and `lines` take a pen, and ignore it" with scenarios {
+  window = "0,0 2,0 2,2 0,2 0,0\n1,0 1,2\n0,1 2,1\n"
+  with_tool(() => {
+    expect run_on(window, "count --shape squares --pen 12")
+      == CommandResult { stdout: "5 squares\nArea 1: 4\nArea 4: 1\n" }
+    expect printed("lines -n 5 --pen 8")
+      == "0,624 360,0\n0,624 720,624\n180,312 450,156\n270,156 540,312\n360,0 720,624\n"
+  })
 }

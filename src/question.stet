@@ -2,13 +2,13 @@
 import markup
 import ./puzzle { Puzzle }
 import ./source { Source }
-import ./svg { Font }
+import ./svg { Font, PenWidth }
 
 const width = 800
 const margin = 40
 const figure_top = 140
 
-pub fn draw(puzzle: Puzzle, source: Source) -> Text {
+pub fn draw(puzzle: Puzzle, source: Source, pen: PenWidth = svg.default_pen) -> Text {
   title = "How many {puzzle.kind.name}?"
   rule = "Count them at every size and tilt, including those made of smaller regions."
   figure_width = width - 2 * margin
@@ -17,7 +17,7 @@ pub fn draw(puzzle: Puzzle, source: Source) -> Text {
     svg.define_figure(puzzle.figure),
     svg.text(width / 2, 66, Font { size: 40, weight: "bold", anchor: "middle" }, title),
     svg.text(width / 2, 102, Font { size: 18, color: svg.faint_ink, anchor: "middle" }, rule),
-    svg.place(puzzle.figure, margin, figure_top, figure_width, [svg.show_figure(svg.ink, 4)]),
+    svg.place(puzzle.figure, margin, figure_top, figure_width, [svg.show_figure(svg.ink, pen)]),
   ]
 
   if source is :seeded(seed) {

@@ -33,3 +33,8 @@ test "a puzzle from a file shows no seed" {
   drawing = each_odd_figure()
   expect not draw(drawing.puzzle(:squares), :drawn(drawing)).lower_ascii().contains("seed")
 }
+
+test "the widest pen stays on the page, and clear of the words" {
+  puzzle = each_odd_figure().puzzle(:triangles)
+  Paper.of(draw(puzzle, :seeded(1), 24)).check_nothing_is_hidden()
+}
