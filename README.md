@@ -32,8 +32,8 @@ Totals up to 200 take a second or two at most. One that no figure can hold takes
 The most squares that the search finds is about 1,300, as measured with seeds 1 to 3.
 
 It exits with 0 if all went well, and with 1 if it wrote a figure that misses the requested total.
-2 means a wrong option or a `--figure` file that can't be used, 3 that the output couldn't be saved,
-and 4 that your figure is rejected.
+2 means a wrong option, a `--figure` file that can't be used or a pen that's too wide for the figure,
+3 that the output couldn't be saved, and 4 that your figure is rejected.
 
 ## Bolder lines
 Printed 9 cm wide, a figure's lines are half a millimeter thick. For large print or a photocopy,
@@ -43,6 +43,14 @@ Printed 9 cm wide, a figure's lines are half a millimeter thick. For large print
 
 The pen never changes the figure or its total, so a bold puzzle matches a key that was made with no
 `--pen`. It works with `--figure` too, and `count` and `lines` take it and ignore it.
+
+**A tight figure can't take the widest pens,** which would close a gap between its lines or fill in
+a triangle. If less than half a millimeter of white would be left, no sheet is made:
+
+    $ out/how-many puzzle --total 50 --seed 11 --pen 24
+    how-many: --pen 24 would make this figure's lines run together. The widest that its puzzle takes is 17
+
+Use that pen, or another seed. The key's large figure is drawn 1 wider, so here the key takes 16.
 
 ## A figure of your own
 Draw it on graph paper, and write each stroke on a line, as the points that it goes through. Save

@@ -3,6 +3,7 @@ import markup
 import ./figure { Figure }
 import ./layout { Cell, Heading, thumbnail_width }
 import ./puzzle { Puzzle }
+import ./room
 import ./shapes { Kind }
 import ./sizes
 import ./source { Source }
@@ -12,6 +13,10 @@ const margin = 40
 const figure_width = 312
 const title_left = margin + figure_width + 40
 const title_height = 160  // With the lines above and below it.
+
+// How much wider than the pen these are.
+const figure_extra = 1
+const outline_extra = 5
 
 const shade = "#ffb627"
 const edge = "#b93a06"
@@ -26,7 +31,7 @@ pub fn draw(puzzle: Puzzle, source: Source, pen: PenWidth = svg.default_pen) -> 
   banner = [
     svg.define_figure(figure),
     svg.place(figure, margin, middle - figure_height / 2, figure_width, [
-      svg.show_figure(svg.ink, pen + 1),
+      svg.show_figure(svg.ink, pen + figure_extra),
     ]),
     svg.text(title_left, middle - 64, faint, "How many {puzzle.kind.name}? {key_name(source)}"),
     svg.text(title_left, middle + 4, Font { size: 64, weight: "bold" }, title),
@@ -43,6 +48,12 @@ pub fn draw(puzzle: Puzzle, source: Source, pen: PenWidth = svg.default_pen) -> 
     {svg.lines(headings + thumbnails)}</g>
     """
   svg.document(title, layout.width + 2 * margin, top + page.height + margin / 2, banner + [answers])
+}
+
+// Returns `wanted` if the key has room for it, and otherwise the widest pen that fits. Where the
+// large figure's lines have room, so does an outline, which is 4 wider.
+pub fn widest_pen(puzzle: Puzzle, wanted: PenWidth) -> Int {
+  room.widest_line(puzzle.figure, wanted + figure_extra) - figure_extra
 }
 
 // The key's total and headings, for a newsletter's text.
@@ -77,7 +88,7 @@ fn thumbnail(figure: Figure, cell: Cell, number: Int, pen: PenWidth) -> Html {
     <polygon points="{points}" fill="{shade}"/>
     """
   outline: Html = """
-    <polygon points="{points}" fill="none" stroke="{edge}" stroke-width="{pen + 5}" stroke-linejoin="round"/>
+    <polygon points="{points}" fill="none" stroke="{edge}" stroke-width="{pen + outline_extra}" stroke-linejoin="round"/>
     """
   picture = svg.place(figure, cell.x, cell.y, thumbnail_width, [
     shading,

@@ -271,3 +271,12 @@ test "the widest pen stays on the page, and clear of the words and the next thum
   drawing = if each(false, true) { each_odd_figure() } else { drawing_of(flag()) }
   Paper.of(draw(drawing.puzzle(each(Kind.all)), :drawn(drawing), 24)).check_nothing_is_hidden()
 }
+
+test "with the widest pen that's taken, no outline touches a line that it misses" {
+  gap = each(18..=30)
+  figure = Figure.of(square_at(0, 0, 360) + [line(360 + gap, 0, 360 + gap, 720)])
+  puzzle = Puzzle.of(figure, :squares)
+  thumbnail = Paper.of(draw(puzzle, :seeded(1), widest_pen(puzzle, 24))).pictures()[1]
+  ink = (thumbnail.parts(:outline)[0].pen + thumbnail.parts(:line)[0].pen) / 2.0
+  expect ink < F64(gap) * thumbnail.scale()
+}

@@ -6,6 +6,7 @@ import ./intake
 import ./key
 import ./puzzle { Puzzle }
 import ./question
+import ./room
 import ./search { Request, Total }
 import ./shapes { Kind }
 import ./source { Source }
@@ -49,6 +50,7 @@ const default_seed = 1
 
 const missed_total: u8 = 1
 const unusable_file: u8 = 2
+const pen_too_wide: u8 = 2
 const write_failed: u8 = 3
 const rejected_figure: u8 = 4
 
@@ -83,6 +85,17 @@ fn Options.puzzle(self) -> (Puzzle, Source) {
 
   request = @request()
   (search.make(request), :seeded(request.seed))
+}
+
+// Returns `wanted` if the sheet stays legible with it, and otherwise the widest pen that would do.
+fn Sheet.widest_pen(self, puzzle: Puzzle, wanted: PenWidth) -> Int {
+  if wanted == svg.default_pen { return wanted }  // A figure with no room for this was rejected.
+
+  match self {
+    :puzzle => room.widest_line(puzzle.figure, wanted)
+    :key => key.widest_pen(puzzle, wanted)
+    :count | :lines => wanted
+  }
 }
 
 fn Sheet.text(self, puzzle: Puzzle, source: Source, pen: PenWidth) -> Text {
@@ -131,6 +144,15 @@ fn main() -> u8 {
       intake.Refusal(:unusable(message)) => report(unusable_file, message)
       intake.Refusal(:rejected(message)) => report(rejected_figure, message)
     }
+  }
+
+  widest = options.sheet.widest_pen(puzzle, options.pen)
+  if widest < options.pen {
+    problem = "--pen {options.pen} would make this figure's lines run together"
+    return report(
+      pen_too_wide,
+      "{problem}. The widest that its {options.sheet.name} takes is {widest}",
+    )
   }
 
   output = options.sheet.text(puzzle, source, options.pen)

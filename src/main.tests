@@ -397,3 +397,59 @@ test "`count` and `lines` take a pen, and ignore it" with scenarios {
       == "0,624 360,0\n0,624 720,624\n180,312 450,156\n270,156 540,312\n360,0 720,624\n"
   })
 }
+
+// Each figure comes with the widest pen that its puzzle takes.
+fn each_tight_figure() -> (Text, Int) {
+  if each(true, false) { return ("-n 50 -s 11", 17) }  // Its narrowest gap is 21.6.
+
+  (figure, options, widest) = each(
+    ("0,0 720,0 360,600 0,0\n360,18 360,600", "", 14),  // A line ends 18 short of another.
+    ("0,30 18,0 36,30 0,30\n0,720 720,720", "", 16),    // A counted triangle is 30 wide.
+    ("0,0 36,0 36,36 0,36 0,0 36,36\n36,0 0,36\n0,720 720,720", "--shape squares", 10),
+  )
+
+  write_file("figure.txt", figure)
+  ("--figure figure.txt {options}", widest)
+}
+
+test "a pen that would run lines together is refused, for the widest that fits" with scenarios {
+  with_tool(() => {
+    (options, on_puzzle) = each_tight_figure()
+    (sheet, widest) = each(("puzzle", on_puzzle), ("key", on_puzzle - 1))
+    command = "{sheet} {options}"
+    expect printed("{command} --pen {widest}") == thickened(printed(command), widest)
+
+    write_file("kept", "as it was")
+    for pen in [widest + 1, 24] {
+      refusal = CommandResult {
+        exit_code: 2,
+        stderr: "how-many: --pen {pen} would make this figure's lines run together. "
+          + "The widest that its {sheet} takes is {widest}\n",
+      }
+
+      expect run_command("{command} --pen {pen}") == refusal
+      expect run_command("{command} --pen {pen} -o kept") == refusal
+    }
+
+    expect saved("kept") == "as it was"
+  })
+}
+
+test "no pen is too wide for `count` or `lines`" with scenarios {
+  with_tool(() => {
+    command = "{each("count", "lines")} {each_tight_figure().0}"
+    expect printed("{command} --pen 24") == printed(command)
+  })
+}
+
+test "a bold sheet still reports a missed total, and a rejected figure" with scenarios {
+  with_tool(() => {
+    expect run_on(roof, "puzzle --pen 24 -n 4") == CommandResult {
+      exit_code: 1,
+      stdout: bold_puzzle,
+      stderr: "how-many: this figure has 3 triangles, and not 4\n",
+    }
+
+    expect run_on("0,0 720,0\n360,17 360,720", "puzzle --pen 24").exit_code == 4
+  })
+}

@@ -1,5 +1,5 @@
-// Measures how much room a figure leaves for ink. Legibility is judged between the middles of
-// lines, so a wide pen could still close a gap or fill in a shape.
+// Measures how much room a figure leaves for ink. Legibility is judged between the lines' middles,
+// so a wide pen could still close a gap or fill in a shape.
 import ./figure { Figure }
 import ./geometry { Coordinate, Point, Segment }
 import ./shapes

@@ -27,3 +27,9 @@ test "$(cksum < triangles.svg)" = "644294949 22182"
 test "$(cksum < puzzle.svg)" = "812106557 1125"
 test "$(cksum < key.svg)" = "735613828 14212"
 test "$(cksum < squares.svg)" = "3244017288 19940"
+
+# Nor has --pen, at its default. A bold puzzle has the same lines.
+"$PROGRAM" key --total 27 --seed 8 --pen 4 | cmp - key.svg
+"$PROGRAM" puzzle --total 27 --seed 8 --pen 12 -o bold.svg
+sed 's/stroke-width="12"/stroke-width="4"/' bold.svg | cmp - puzzle.svg
+grep -q 'stroke-width="12"' bold.svg
