@@ -114,6 +114,11 @@ can only be drawn from a figure that has passed.
 - A file with a stroke, no bad line and at most 5,000 pieces is only refused for a fault above. One
   with more pieces is never taken.
 
+**The pen**
+- The search is asked for the same figure whatever the pen.
+- A sheet is only drawn with a wider pen than the default if each line stays clear of every end and
+  crossing that it misses, by the pen plus 4 on the puzzle, and plus 5 on the key.
+
 **The key, the search and the command**
 - The key's layout has one place for each counted shape, and as many places as the total. No two of
   them overlap, and all are within the layout's bounds. The proof stops there, before the SVG.
@@ -132,6 +137,8 @@ Some arithmetic and indexes are checked at run time, as is that a bare frame is 
   Each shape has one numbered thumbnail, nothing overlaps or leaves the page, and pens, colors and
   shapes can be seen. They estimate how wide words are in DejaVu Sans, which is wider than the fonts
   that the sheets ask for, and use no real viewer.
+- That strokes get the pen's widths and nothing else changes, that no pen fills in a triangle, and
+  that a pen is only refused if it doesn't fit. Triangles are measured for that in floating point.
 - The sizes that shapes are grouped by, and that each heading is true of the thumbnails under it.
 - That the same options keep their figure. Scripts pin about 100, of both shapes and in every frame,
   and a slow one pins 600 square puzzles. A change that moved only others would get past them.

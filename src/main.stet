@@ -70,6 +70,11 @@ fn Options.request(self) -> Request {
   }
 }
 
+// So a bold puzzle matches a key that was made with no --pen.
+pub proof fn pen_never_changes_the_search(options: Options, pen: PenWidth) {
+  claim Options { ..options, pen }.request() == options.request()
+}
+
 fn report(exit_code: u8, message: Str) -> u8 {
   io.report(exit_code, "how-many: {system.unquoted_line(message)}")
 }
@@ -136,6 +141,15 @@ fn main() -> u8 {
   claim before question.draw(drawn, _, _) { was_made(drawn) }
   claim before key.draw(drawn, _, _) { was_made(drawn) }
   claim before key.summary(counted, _) { was_made(counted) }
+
+  // No pen closes a gap. With the default, that follows from what every Puzzle claims.
+  claim before question.draw(drawn, _, pen) {
+    pen == 4 or room.keeps_gaps(drawn.figure.segments, pen + 4)
+  }
+
+  claim before key.draw(drawn, _, pen) {
+    pen == 4 or room.keeps_gaps(drawn.figure.segments, pen + 5)
+  }
 
   options = cli.read<Options>("how-many") catch e { return cli.report(e) }
   (puzzle, source) = options.puzzle() catch e {

@@ -2,13 +2,37 @@
 // so a wide pen could still close a gap or fill in a shape.
 import ./figure { Figure }
 import ./geometry { Coordinate, Point, Segment }
+import ./ruler { Share, comes_within, is_near }
 import ./shapes
 
 // The white that has to show between lines. It's as wide as the thinnest line that's ever drawn.
 const min_white = 4
 
+// Whether each line either passes through each end and crossing, or stays `gap` away from it.
+pub spec fn keeps_gaps(lines: [Segment], gap: Int) -> Bool {
+  every at in 0..lines.size { keeps_gaps_along(lines, at, gap) }
+}
+
+spec fn keeps_gaps_along(lines: [Segment], at: Int, gap: Int) -> Bool {
+  is_clear(lines, lines[at].start.point(), gap)
+    and is_clear(lines, lines[at].end.point(), gap)
+    and every before in 0..at { cross_clearly(lines, lines[at], lines[before], gap) }
+}
+
+spec fn cross_clearly(lines: [Segment], a: Segment, b: Segment, gap: Int) -> Bool {
+  corner = a.crossing(b) else return true
+  is_clear(lines, corner, gap)
+}
+
+spec fn is_clear(lines: [Segment], point: Point, gap: Int) -> Bool {
+  every line in lines { line.has(point) or not comes_within(line, gap, point) }
+}
+
 // Returns `wanted` if lines that wide keep the figure legible, and otherwise the widest that do.
 pub fn widest_line(figure: Figure, wanted: Coordinate) -> Int {
+  claim result <= wanted
+  claim if result >= 0 { keeps_gaps(figure.segments, result + 4) }
+
   var room = narrowest_gap(figure.segments, wanted + min_white)
 
   // Even where triangles aren't counted, one that's filled in looks like three lines that meet.
@@ -22,12 +46,27 @@ pub fn widest_line(figure: Figure, wanted: Coordinate) -> Int {
 // The least distance by which a line misses an end or a crossing, rounded down, or else `limit` if
 // that's less. A square's side is such a distance.
 fn narrowest_gap(lines: [Segment], limit: Coordinate) -> Coordinate {
+  claim result <= limit
+  claim every narrower in 0..=result { keeps_gaps(lines, narrower) }
+  claim result == limit or not keeps_gaps(lines, result + 1)
+
   var gap = limit
   for at, a in lines {
+    invariant gap <= limit and (gap == limit or not keeps_gaps(lines, gap + 1))
+    invariant every narrower in 0..=gap {
+      every done in 0..at { keeps_gaps_along(lines, done, narrower) }
+    }
+
     gap = gap_around(lines, a.start.point(), gap)
     gap = gap_around(lines, a.end.point(), gap)
-    for b in lines[..at] {
-      if a.crossing(b) is some(corner) { gap = gap_around(lines, corner, gap) }
+    spec at_ends = gap
+    for before in 0..at {
+      invariant gap <= at_ends and (gap == limit or not keeps_gaps(lines, gap + 1))
+      invariant every narrower in 0..=gap {
+        every done in 0..before { cross_clearly(lines, a, lines[done], narrower) }
+      }
+
+      if a.crossing(lines[before]) is some(corner) { gap = gap_around(lines, corner, gap) }
     }
   }
 
@@ -35,12 +74,39 @@ fn narrowest_gap(lines: [Segment], limit: Coordinate) -> Coordinate {
 }
 
 fn gap_around(lines: [Segment], point: Point, limit: Coordinate) -> Coordinate {
+  claim result <= limit
+  claim every narrower in 0..=result { is_clear(lines, point, narrower) }
+  claim result == limit or not is_clear(lines, point, result + 1)
+
   var gap = limit
-  for line in lines {
-    while line.is_within(gap, point) and not line.has(point) { gap -= 1 }
+  for at, line in lines {
+    invariant gap <= limit and (gap == limit or not is_clear(lines, point, gap + 1))
+    invariant every narrower in 0..=gap { is_clear(lines[..at], point, narrower) }
+
+    spec so_far = gap
+    while line.is_within(gap, point) and not line.has(point) {
+      invariant gap <= so_far and (gap == limit or not is_clear(lines, point, gap + 1))
+
+      gap -= 1
+    }
+
+    prove every narrower in 0..=gap {
+      line.has(point) or not comes_within(line, narrower, point)
+    } by {
+      is_within_more(line, point, narrower, gap)
+    }
   }
 
   gap
+}
+
+proof fn is_within_more(line: Segment, point: Point, less: Int, more: Int) {
+  require 0 <= less <= more
+  claim if comes_within(line, less, point) { comes_within(line, more, point) }
+
+  prove every share: Share {
+    if share.is_proper() and is_near(line, share, less, point) { is_near(line, share, more, point) }
+  }
 }
 
 // The diameter of the largest circle in a triangle, rounded down. Lines that wide would fill it in.
