@@ -79,16 +79,8 @@ fn gap_around(lines: [Segment], point: Point, limit: Coordinate) -> Coordinate {
   claim result == limit or not is_clear(lines, point, result + 1)
 
   var gap = limit
-  for at, line in lines {
-    invariant gap <= limit and (gap == limit or not is_clear(lines, point, gap + 1))
-    invariant every narrower in 0..=gap { is_clear(lines[..at], point, narrower) }
-
-    spec so_far = gap
-    while line.is_within(gap, point) and not line.has(point) {
-      invariant gap <= so_far and (gap == limit or not is_clear(lines, point, gap + 1))
-
-      gap -= 1
-    }
+  for line in lines {
+    while line.is_within(gap, point) and not line.has(point) { gap -= 1 }
 
     prove every narrower in 0..=gap {
       line.has(point) or not comes_within(line, narrower, point)
