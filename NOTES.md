@@ -2,7 +2,7 @@
 
 ## Open question
 - What should happen when the pen is too wide for the figure? Lines may miss by just 18, and a pen
-  of 20 can fill in a counted triangle, so `--pen` up to 24 clashes with rules 4 and 5. Rule 13
+  of 21 can fill in a counted triangle, so `--pen` up to 24 clashes with rules 4 and 5. Rule 13
   forbids choosing another figure. For now the rules win, on just those sheets: they're refused,
   and the message gives the widest pen that fits. The white that has to be left is 4, as wide as
   the thinnest line. Is that enough for large print, and would you rather have a thinner pen chosen
