@@ -111,13 +111,15 @@ can only be drawn from a figure that has passed.
 **Your own figure,** from the strokes that were read. Reading them is only tested.
 - Its merged segments have just the ink of your strokes. The figure that's counted has those
   segments and no others, all moved alike and enlarged by the largest whole factor that fits.
-- A file with a stroke, no bad line and at most 5,000 pieces is only refused for a fault above. One
-  with more pieces is never taken.
+- A file with a stroke, no bad line and at most 5,000 pieces is only refused for a fault above,
+  though its sheet may still be refused for too wide a pen. A file with more pieces is never taken.
 
 **The pen**
-- The search is asked for the same figure whatever the pen.
-- A sheet is only drawn with a wider pen than the default if each line stays clear of every end and
-  crossing that it misses, by the pen plus 4 on the puzzle, and plus 5 on the key.
+- The pen never changes the figure. What's proved is that your options come to the same shape,
+  frame, total and seed whatever the pen. The rest is only tested.
+- A bold sheet keeps its gaps open. Wherever a line misses a crossing or another line's end, there's
+  room for the figure's lines and 4 of white, which is half a millimeter if 720 is printed as 9 cm.
+  The proof doesn't cover the room inside a triangle, or a shaded shape's wider outline on the key.
 
 **The key, the search and the command**
 - The key's layout has one place for each counted shape, and as many places as the total. No two of
@@ -137,14 +139,15 @@ Some arithmetic and indexes are checked at run time, as is that a bare frame is 
   Each shape has one numbered thumbnail, nothing overlaps or leaves the page, and pens, colors and
   shapes can be seen. They estimate how wide words are in DejaVu Sans, which is wider than the fonts
   that the sheets ask for, and use no real viewer.
-- That strokes get the pen's widths and nothing else changes, that no pen fills in a triangle, and
-  that a pen is only refused if it doesn't fit. Triangles are measured for that in floating point.
+- That strokes get the pen's widths and nothing else changes, that the figure's lines never fill in
+  a triangle, and that a pen is only refused if it doesn't fit. That a shape's shading shows is only
+  tested with the default pen, and a wide pen's outline can hide it (see REVIEWS.md).
 - The sizes that shapes are grouped by, and that each heading is true of the thumbnails under it.
 - That the same options keep their figure. Scripts pin about 100, of both shapes and in every frame,
   and a slow one pins 600 square puzzles. A change that moved only others would get past them.
 - That the search reaches a total (each from 1 to 60 in every frame, and each from 1 to 200 for
-  squares with seeds 1 to 3), that it uses the shape and frame that were asked for, and the message
-  for a miss.
+  squares with seeds 1 to 3), and the message for a miss.
+- That the shape and the frame are the ones that you asked for.
 - The whole count from loose pieces to shapes, in one go, against well-known puzzles and a slow
   model that merges nothing and looks for corners. It looks for near squares too.
 - Reading a file, and naming its first bad line. The words, line numbers and place in a rejection.
