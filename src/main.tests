@@ -1,6 +1,7 @@
 // These tests run the real main on a simulated machine.
 import server/scenarios { CommandResult, read_file, run_command, write_file }
 import ./model
+import ./paper { Paper }
 import ./reader
 
 fn with_tool(scene: fn()) { scenarios.run(main, autostart: false, scene) }
@@ -451,5 +452,14 @@ test "a bold sheet still reports a missed total, and a rejected figure" with sce
     }
 
     expect run_on("0,0 720,0\n360,17 360,720", "puzzle --pen 24").exit_code == 4
+  })
+}
+
+test "a key that's pasted after another puzzle shows its own figure" with scenarios {
+  with_tool(() => {
+    (other, sheet) = (printed("puzzle -n 27 -s 8"), printed("key -n 5 -s 1"))
+    page = paper.pasted([other, sheet])
+    for picture in page[1].pictures() { picture.check_shows(reader.segments(sheet)) }
+    expect page == [Paper.of(other), Paper.of(sheet)]
   })
 }

@@ -226,7 +226,19 @@ fn Element.paints(self, content: Str) -> List<Paint> {
   }
 }
 
-pub fn Paper.of(sheet: Str) -> Paper {
+// The tags that each link, such as "#figure", leads to.
+type Definitions = Map<Text, List<Text>>
+
+pub fn Paper.of(sheet: Str) -> Paper { pasted([sheet])[0] }
+
+// How each sheet looks when they're all pasted into one web page. There an id means the first
+// element that has it, whichever sheet that's in.
+pub fn pasted(sheets: [Text]) -> List<Paper> {
+  var earlier: Definitions = Map()
+  sheets.map(sheet => view(sheet, edit earlier))
+}
+
+fn view(sheet: Str, edit earlier: Definitions) -> Paper {
   tags = sheet.split('<').list()
   root = Element { name: "" }.child(tags[1].cut('>').0)
   page = Bounds.around([(0.0, 0.0), root.place("width", "height")])
@@ -234,7 +246,7 @@ pub fn Paper.of(sheet: Str) -> Paper {
   expect root.value("xmlns:xlink") == "http://www.w3.org/1999/xlink"
   expect numbers(root.value("viewBox")) == [0.0, 0.0, page.right, page.bottom]
 
-  var open: List<Element> = [root], defined = Map<Text, List<Text>>(), paints = List<Paint>()
+  var open: List<Element> = [root], defined: Definitions = Map(), paints = List<Paint>()
   for at, piece in tags[2..] {
     (tag, some(content)) = piece.cut('>') else panic("a tag isn't closed")
     if tag.strip_prefix("/") is some(name) {
@@ -248,7 +260,8 @@ pub fn Paper.of(sheet: Str) -> Paper {
     if open.any(outer => outer.name == "defs") {
       defined.get_or_insert("#" + element.value("id"), []).push(tag)
     } else if element.name == "use" {
-      parts = defined[element.value("xlink:href")]
+      link = element.value("xlink:href")
+      parts = earlier.get(link) else defined[link]
       group = element.child(parts[0])
       for part in parts[1..] {
         expect part.ends_with("/")  // Groups within a definition aren't followed.
@@ -262,5 +275,9 @@ pub fn Paper.of(sheet: Str) -> Paper {
   }
 
   expect open.is_empty()
+  for link, parts in defined {
+    if not earlier.has(link) { earlier[link] = parts }
+  }
+
   Paper { page, background: paints[0], paints: paints[1..] }
 }
