@@ -28,6 +28,8 @@
     lines and shapes.
 13. The pen never changes which figure I get, or its total, so a bold puzzle matches a key that was
     made with no `--pen`.
+14. Every sheet shows its own figure, and looks as it does alone, whichever other sheets are pasted
+    into the same web page and in whatever order.
 
 ## Other rules
 - A seeded figure's frame is part of it, and counts if it's the shape that's asked for. Squares

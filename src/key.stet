@@ -7,7 +7,7 @@ import ./room
 import ./shapes { Kind }
 import ./sizes
 import ./source { Source }
-import ./svg { Font, PenWidth }
+import ./svg { Font, PenWidth, Stencil }
 
 const margin = 40
 const figure_width = 312
@@ -23,15 +23,16 @@ const edge = "#b93a06"
 
 pub fn draw(puzzle: Puzzle, source: Source, pen: PenWidth = svg.default_pen) -> Text {
   figure = puzzle.figure
+  stencil = Stencil.of(figure)
   title = puzzle.kind.counted(puzzle.total())
   figure_height = svg.height_at(figure, figure_width)
   banner_height = max(figure_height, title_height)
   middle = margin + banner_height / 2
   faint = Font { size: 18, color: svg.faint_ink }
   banner = [
-    svg.define_figure(figure),
+    stencil.define(),
     svg.place(figure, margin, middle - figure_height / 2, figure_width, [
-      svg.show_figure(svg.ink, pen + figure_extra),
+      stencil.show(svg.ink, pen + figure_extra),
     ]),
     svg.text(title_left, middle - 64, faint, "How many {puzzle.kind.name}? {key_name(source)}"),
     svg.text(title_left, middle + 4, Font { size: 64, weight: "bold" }, title),
@@ -42,7 +43,8 @@ pub fn draw(puzzle: Puzzle, source: Source, pen: PenWidth = svg.default_pen) -> 
   top = banner_height + 2 * margin
   page = layout.arrange(puzzle, source, svg.height_at(figure, thumbnail_width))
   headings = page.headings.map(each_heading => heading(puzzle.kind, each_heading))
-  thumbnails = List.filled_by(page.cells.size, at => thumbnail(figure, page.cells[at], at + 1, pen))
+  thumbnails =
+    List.filled_by(page.cells.size, at => thumbnail(figure, stencil, page.cells[at], at + 1, pen))
   answers: Html = """
     <g transform="translate({margin} {top})">
     {svg.lines(headings + thumbnails)}</g>
@@ -85,7 +87,7 @@ fn heading(kind: Kind, at: Heading) -> Html {
 
 // The shading goes under the figure, so that its regions show. The outline goes on top, so that the
 // shape still stands out in a black and white print.
-fn thumbnail(figure: Figure, cell: Cell, number: Int, pen: PenWidth) -> Html {
+fn thumbnail(figure: Figure, stencil: Stencil, cell: Cell, number: Int, pen: PenWidth) -> Html {
   points = cell.shape.corners(figure).map(corner => svg.coordinates(corner.floats())).join(" ")
   shading: Html = """
     <polygon points="{points}" fill="{shade}"/>
@@ -95,7 +97,7 @@ fn thumbnail(figure: Figure, cell: Cell, number: Int, pen: PenWidth) -> Html {
     """
   picture = svg.place(figure, cell.x, cell.y, thumbnail_width, [
     shading,
-    svg.show_figure(svg.faint_ink, pen),
+    stencil.show(svg.faint_ink, pen),
     outline,
   ])
   baseline = cell.y + svg.height_at(figure, thumbnail_width) + 19

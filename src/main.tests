@@ -321,7 +321,7 @@ const bold_puzzle = """
   <svg xmlns="http://www.w3.org/2000/svg" xmlns:xlink="http://www.w3.org/1999/xlink" width="800" height="564" viewBox="0 0 800 564" font-family="Helvetica, Arial, sans-serif">
   <title>How many triangles?</title>
   <rect width="800" height="564" fill="#ffffff"/>
-  <defs><g id="figure" stroke-linecap="round">
+  <defs><g id="figure-5218518447305611447" stroke-linecap="round">
   <line x1="0" y1="360" x2="360" y2="0"/>
   <line x1="0" y1="360" x2="720" y2="360"/>
   <line x1="360" y1="0" x2="360" y2="360"/>
@@ -329,7 +329,7 @@ const bold_puzzle = """
   </g></defs>
   <text x="400" y="66" font-size="40" font-weight="bold" text-anchor="middle" fill="#1f2933">How many triangles?</text>
   <text x="400" y="102" font-size="18" font-weight="normal" text-anchor="middle" fill="#66727f">Count them at every size and tilt, including those made of smaller regions.</text>
-  <g transform="translate(40 140) scale(1)"><use xlink:href="#figure" stroke="#1f2933" stroke-width="24"/></g>
+  <g transform="translate(40 140) scale(1)"><use xlink:href="#figure-5218518447305611447" stroke="#1f2933" stroke-width="24"/></g>
   </svg>
 
   """
@@ -338,13 +338,13 @@ const bold_key = """
   <svg xmlns="http://www.w3.org/2000/svg" xmlns:xlink="http://www.w3.org/1999/xlink" width="1064" height="436" viewBox="0 0 1064 436" font-family="Helvetica, Arial, sans-serif">
   <title>3 triangles</title>
   <rect width="1064" height="436" fill="#ffffff"/>
-  <defs><g id="figure" stroke-linecap="round">
+  <defs><g id="figure-5218518447305611447" stroke-linecap="round">
   <line x1="0" y1="360" x2="360" y2="0"/>
   <line x1="0" y1="360" x2="720" y2="360"/>
   <line x1="360" y1="0" x2="360" y2="360"/>
   <line x1="360" y1="0" x2="720" y2="360"/>
   </g></defs>
-  <g transform="translate(40 42) scale(0.4333)"><use xlink:href="#figure" stroke="#1f2933" stroke-width="11"/></g>
+  <g transform="translate(40 42) scale(0.4333)"><use xlink:href="#figure-5218518447305611447" stroke="#1f2933" stroke-width="11"/></g>
   <text x="392" y="56" font-size="18" font-weight="normal" text-anchor="start" fill="#66727f">How many triangles? The key</text>
   <text x="392" y="124" font-size="64" font-weight="bold" text-anchor="start" fill="#1f2933">3 triangles</text>
   <text x="392" y="168" font-size="18" font-weight="normal" text-anchor="start" fill="#66727f">Each is shaded below in a thumbnail of its own.</text>
@@ -352,9 +352,9 @@ const bold_key = """
   <g transform="translate(40 240)">
   <g class="heading"><rect x="0" y="0" width="312" height="2" fill="#1f2933"/><text x="0" y="26" font-size="13" font-weight="bold" text-anchor="start" fill="#1f2933">1 region</text><text x="0" y="46" font-size="13" font-weight="normal" text-anchor="start" fill="#66727f">2 triangles</text></g>
   <g class="heading"><rect x="336" y="0" width="144" height="2" fill="#1f2933"/><text x="336" y="26" font-size="13" font-weight="bold" text-anchor="start" fill="#1f2933">2 regions</text><text x="336" y="46" font-size="13" font-weight="normal" text-anchor="start" fill="#66727f">1 triangle</text></g>
-  <g class="thumbnail"><g transform="translate(0 66) scale(0.2)"><polygon points="0,360 360,360 360,0" fill="#ffb627"/><use xlink:href="#figure" stroke="#66727f" stroke-width="10"/><polygon points="0,360 360,360 360,0" fill="none" stroke="#b93a06" stroke-width="15" stroke-linejoin="round"/></g><text x="72" y="157" font-size="13" font-weight="normal" text-anchor="middle" fill="#1f2933">1</text></g>
-  <g class="thumbnail"><g transform="translate(168 66) scale(0.2)"><polygon points="360,360 360,0 720,360" fill="#ffb627"/><use xlink:href="#figure" stroke="#66727f" stroke-width="10"/><polygon points="360,360 360,0 720,360" fill="none" stroke="#b93a06" stroke-width="15" stroke-linejoin="round"/></g><text x="240" y="157" font-size="13" font-weight="normal" text-anchor="middle" fill="#1f2933">2</text></g>
-  <g class="thumbnail"><g transform="translate(336 66) scale(0.2)"><polygon points="0,360 720,360 360,0" fill="#ffb627"/><use xlink:href="#figure" stroke="#66727f" stroke-width="10"/><polygon points="0,360 720,360 360,0" fill="none" stroke="#b93a06" stroke-width="15" stroke-linejoin="round"/></g><text x="408" y="157" font-size="13" font-weight="normal" text-anchor="middle" fill="#1f2933">3</text></g>
+  <g class="thumbnail"><g transform="translate(0 66) scale(0.2)"><polygon points="0,360 360,360 360,0" fill="#ffb627"/><use xlink:href="#figure-5218518447305611447" stroke="#66727f" stroke-width="10"/><polygon points="0,360 360,360 360,0" fill="none" stroke="#b93a06" stroke-width="15" stroke-linejoin="round"/></g><text x="72" y="157" font-size="13" font-weight="normal" text-anchor="middle" fill="#1f2933">1</text></g>
+  <g class="thumbnail"><g transform="translate(168 66) scale(0.2)"><polygon points="360,360 360,0 720,360" fill="#ffb627"/><use xlink:href="#figure-5218518447305611447" stroke="#66727f" stroke-width="10"/><polygon points="360,360 360,0 720,360" fill="none" stroke="#b93a06" stroke-width="15" stroke-linejoin="round"/></g><text x="240" y="157" font-size="13" font-weight="normal" text-anchor="middle" fill="#1f2933">2</text></g>
+  <g class="thumbnail"><g transform="translate(336 66) scale(0.2)"><polygon points="0,360 720,360 360,0" fill="#ffb627"/><use xlink:href="#figure-5218518447305611447" stroke="#66727f" stroke-width="10"/><polygon points="0,360 720,360 360,0" fill="none" stroke="#b93a06" stroke-width="15" stroke-linejoin="round"/></g><text x="408" y="157" font-size="13" font-weight="normal" text-anchor="middle" fill="#1f2933">3</text></g>
   </g>
   </svg>
 
@@ -364,6 +364,9 @@ test "a file's figure is drawn with the pen that was chosen" with scenarios {
   with_tool(() => {
     expect run_on(roof, "puzzle --pen 24") == CommandResult { stdout: bold_puzzle }
     expect run_on(roof, "key --pen 10") == CommandResult { stdout: bold_key }
+    expect run_on(roof, "puzzle --pen 24 -o puzzle.svg") == CommandResult {}
+    expect run_on(roof, "key --pen 10 -o key.svg") == CommandResult {}
+    expect (saved("puzzle.svg"), saved("key.svg")) == (bold_puzzle, bold_key)
   })
 }
 

@@ -226,7 +226,7 @@ fn Element.paints(self, content: Str) -> List<Paint> {
   }
 }
 
-// The tags that each link, such as "#figure", leads to.
+// The tags that each link, such as "#figure-1", leads to.
 type Definitions = Map<Text, List<Text>>
 
 pub fn Paper.of(sheet: Str) -> Paper { pasted([sheet])[0] }

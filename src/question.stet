@@ -2,7 +2,7 @@
 import markup
 import ./puzzle { Puzzle }
 import ./source { Source }
-import ./svg { Font, PenWidth }
+import ./svg { Font, PenWidth, Stencil }
 
 const width = 800
 const margin = 40
@@ -13,11 +13,12 @@ pub fn draw(puzzle: Puzzle, source: Source, pen: PenWidth = svg.default_pen) -> 
   rule = "Count them at every size and tilt, including those made of smaller regions."
   figure_width = width - 2 * margin
   bottom = figure_top + svg.height_at(puzzle.figure, figure_width)
+  stencil = Stencil.of(puzzle.figure)
   var parts: List<Html> = [
-    svg.define_figure(puzzle.figure),
+    stencil.define(),
     svg.text(width / 2, 66, Font { size: 40, weight: "bold", anchor: "middle" }, title),
     svg.text(width / 2, 102, Font { size: 18, color: svg.faint_ink, anchor: "middle" }, rule),
-    svg.place(puzzle.figure, margin, figure_top, figure_width, [svg.show_figure(svg.ink, pen)]),
+    svg.place(puzzle.figure, margin, figure_top, figure_width, [stencil.show(svg.ink, pen)]),
   ]
 
   if source is :seeded(seed) {

@@ -1,8 +1,9 @@
 // The parts that both sheets are made of. They use attributes and no style sheet, so that they
 // survive being pasted into a page layout.
 import markup
+import xxh
 import ./figure { Figure }
-import ./geometry
+import ./geometry { Segment }
 
 pub const ink = "#1f2933"
 pub const faint_ink = "#66727f"
@@ -35,24 +36,33 @@ pub fn text(x: Int, y: Int, font: Font, words: Str) -> Html {
     """
 }
 
-// Defines the figure once, for `show_figure` to draw any number of times.
-pub fn define_figure(figure: Figure) -> Html {
-  var strokes = List<Html>()
-  for line in figure.segments {
-    strokes.push("""
-      <line x1="{line.start.x}" y1="{line.start.y}" x2="{line.end.x}" y2="{line.end.y}"/>
-      """)
-  }
+// A figure's lines, which a sheet defines once and then shows any number of times.
+pub type Stencil { hash: u64, strokes: Html }
 
+// Sheets that are pasted into one page share their ids. So the id is a hash of what it stands for,
+// and sheets that have the same one also have the same lines.
+pub fn Stencil.of(figure: Figure) -> Stencil {
+  strokes = lines(figure.segments.map(line => stroke(line)))
+  Stencil { hash: xxh.xxh64(strokes.xml()), strokes }
+}
+
+fn stroke(line: Segment) -> Html {
   """
-    <defs><g id="figure" stroke-linecap="round">
-    {lines(strokes)}</g></defs>
+    <line x1="{line.start.x}" y1="{line.start.y}" x2="{line.end.x}" y2="{line.end.y}"/>
     """
 }
 
-pub fn show_figure(color: Str, pen_width: Int) -> Html {
+pub fn Stencil.define(self) -> Html {
   """
-    <use xlink:href="#figure" stroke="{color}" stroke-width="{pen_width}"/>
+    <defs><g id="figure-{@hash}" stroke-linecap="round">
+    {@strokes}</g></defs>
+    """
+}
+
+pub fn Stencil.show(self, color: Str, pen_width: Int) -> Html {
+  link: Url = "#figure-{@hash}"  // markup lets a number into this link, but not text.
+  """
+    <use xlink:href="{link}" stroke="{color}" stroke-width="{pen_width}"/>
     """
 }
 
