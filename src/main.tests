@@ -466,3 +466,14 @@ test "a key that's pasted after another puzzle shows its own figure" with scenar
     expect page == [Paper.of(other), Paper.of(sheet)]
   })
 }
+
+const same_file = "how-many: --out and --figure are the same file, so the figure would be lost\n"
+
+test "a key isn't saved over its own figure" with scenarios {
+  with_tool(() => {
+    write_file("roof.txt", "# A roof\n{roof}")
+    run = run_command("key --figure roof.txt -o {each("roof.txt", "./roof.txt")}")
+    expect saved("roof.txt") == "# A roof\n{roof}"
+    expect run == CommandResult { exit_code: 2, stderr: same_file }
+  })
+}
