@@ -120,6 +120,11 @@ spec fn was_made(puzzle: Puzzle) -> Bool {
     or (any intake.accept(_, _) returned accepted { accepted.0 == puzzle })
 }
 
+// Whether `out` was found to be another file than any figure's that has been read.
+spec fn is_apart_from_figure(out: Path) -> Bool {
+  every io.read(figure, _) returned _ { io.is_same_file(figure, out) returned false }
+}
+
 fn main() -> u8 {
   claim if result == 0 {
     every search.make(request) returned made { made.total() == request.total }
@@ -137,6 +142,12 @@ fn main() -> u8 {
 
   claim if result == unusable_file or result == rejected_figure { io.save_or_print never called }
   claim never uses Stdout except [io.save_or_print, cli.read, cli.report]
+
+  // Only `lines`, whose output is the figure, may be saved over the file that it came from.
+  claim never uses files except [files.read, io.save_or_print]
+  claim before io.save_or_print(out, _) {
+    if out is some(path) { is_apart_from_figure(path) or Sheet.text(:lines) called }
+  }
 
   claim before question.draw(drawn, _, _) { was_made(drawn) }
   claim before key.draw(drawn, _, _) { was_made(drawn) }

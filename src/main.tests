@@ -1,4 +1,5 @@
 // These tests run the real main on a simulated machine.
+import file_details
 import server/scenarios { CommandResult, read_file, run_command, write_file }
 import ./model
 import ./paper { Paper }
@@ -475,5 +476,37 @@ test "a key isn't saved over its own figure" with scenarios {
     run = run_command("key --figure roof.txt -o {each("roof.txt", "./roof.txt")}")
     expect saved("roof.txt") == "# A roof\n{roof}"
     expect run == CommandResult { exit_code: 2, stderr: same_file }
+  })
+}
+
+// Saves a figure as roof.txt, and returns names that all lead to it.
+fn names_for(figure: Str) -> List<Text> {
+  write_file("roof.txt", figure)
+  io.make_folders("old")
+  file_details.make_symlink("roof.txt", "link")
+  file_details.make_symlink("../link", "old/link")
+  file_details.make_symlink(".", "folder")
+  file_details.make_hard_link("roof.txt", "twin")
+
+  ["roof.txt", "/here/roof.txt", "old/../roof.txt", "link", "old/link", "folder/roof.txt", "twin"]
+}
+
+test "no command loses the figure that it reads, whatever the file is called" with scenarios {
+  sheet = each(Sheet.all)
+  with_tool(() => {
+    names = names_for(roof)
+    figure = each(names)
+    lines = printed("lines --figure {figure}")
+    for out in names {
+      run = run_command("{sheet.name} --figure {figure} -o {out}")
+      expect printed("lines --figure {figure}") == lines
+      if sheet is :lines {
+        expect run == CommandResult {} and printed("lines --figure {out}") == lines
+      } else {
+        expect run == CommandResult { exit_code: 2, stderr: same_file }
+      }
+    }
+
+    expect saved("roof.txt") == if sheet is :lines { lines } else { roof }
   })
 }
