@@ -30,6 +30,7 @@
     made with no `--pen`.
 14. Every sheet shows its own figure, and looks as it does alone, whichever other sheets are pasted
     into the same web page and in whatever order.
+15. No command loses the figure in the file that it reads.
 
 ## Other rules
 - A seeded figure's frame is part of it, and counts if it's the shape that's asked for. Squares
@@ -56,8 +57,11 @@
 - After a miss, the nearest figure that was found is written, with its true total, a message and
   exit code 1.
 - After a miss, the key needs the total that was requested, and not the one that was found.
-- `--out` replaces a file that's there, all or nothing, even the one that `--figure` names. After
-  exit 2 or 4 it's untouched, and nothing is printed.
+- `--out` replaces a file that's there, all or nothing. After exit 2 or 4 it's untouched, and
+  nothing is printed.
+- `puzzle`, `key` and `count` refuse an `--out` that's the `--figure` file before they read it, even
+  through a hard link. If the two can't be compared, nothing is saved. They can't see where a pipe
+  gets its text, and don't check where the shell sends their output.
 - Accepted files that draw the same ink give the same output, byte for byte.
 - A coordinate is just digits, and may have leading zeros. A comment may be in any encoding. A byte
   order mark makes a bad line, and so does a carriage return that no line feed follows, even in a

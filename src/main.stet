@@ -79,6 +79,12 @@ fn report(exit_code: u8, message: Str) -> u8 {
   io.report(exit_code, "how-many: {system.unquoted_line(message)}")
 }
 
+// Whether saving the sheet would replace the figure's file with something that isn't the figure.
+fn Options.would_lose_figure(self) -> Bool {
+  (some(figure), some(out)) = (@figure, @out) else return false
+  @sheet is not :lines and io.is_same_file(figure.path(), out.path())
+}
+
 // Reads the figure from its file, or else searches for one.
 fn Options.puzzle(self) -> (Puzzle, Source) {
   claim if @figure is none { intake.accept never called } else { search.make never called }
@@ -163,6 +169,19 @@ fn main() -> u8 {
   }
 
   options = cli.read<Options>("how-many") catch e { return cli.report(e) }
+
+  // If the files can't be compared, nothing is saved. But any fault in the figure is told first.
+  var unusable_path: io.Error? = none
+  would_lose_figure = options.would_lose_figure() catch e {
+    unusable_path = e
+    false
+  }
+
+  if would_lose_figure {
+    problem = "--out and --figure are the same file, so the figure would be lost"
+    return report(unusable_file, problem)
+  }
+
   (puzzle, source) = options.puzzle() catch e {
     return match e {
       io.Error(reason) => report(unusable_file, "couldn't read the figure: {reason}")
@@ -181,7 +200,10 @@ fn main() -> u8 {
   }
 
   output = options.sheet.text(puzzle, source, options.pen)
-  io.save_or_print(options.out?.path(), add => add(output)) catch e {
+  {
+    if unusable_path is some(problem) { fail problem }
+    io.save_or_print(options.out?.path(), add => add(output))
+  } catch e {
     return report(write_failed, "couldn't write the sheet: {e}")
   }
 

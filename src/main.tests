@@ -1,6 +1,6 @@
 // These tests run the real main on a simulated machine.
 import file_details
-import server/scenarios { CommandResult, read_file, run_command, write_file }
+import server/scenarios { CommandResult, check_all_or_nothing, read_file, run_command, write_file }
 import ./model
 import ./paper { Paper }
 import ./reader
@@ -476,6 +476,7 @@ test "a key isn't saved over its own figure" with scenarios {
     run = run_command("key --figure roof.txt -o {each("roof.txt", "./roof.txt")}")
     expect saved("roof.txt") == "# A roof\n{roof}"
     expect run == CommandResult { exit_code: 2, stderr: same_file }
+    expect printed("count --figure roof.txt") == "3 triangles\n1 region: 2\n2 regions: 1\n"
   })
 }
 
@@ -508,5 +509,42 @@ test "no command loses the figure that it reads, whatever the file is called" wi
     }
 
     expect saved("roof.txt") == if sheet is :lines { lines } else { roof }
+  })
+}
+
+test "one file for both is reported before any other fault" with scenarios {
+  figure = each(roof, "not a figure", "0,0 720,0\n360,17 360,720", "0,0 720,0\n360,18 360,720")
+  with_tool(() => {
+    expect run_on(figure, "key -n 9 --pen 24 -o figure.txt")
+      == CommandResult { exit_code: 2, stderr: same_file }
+    expect saved("figure.txt") == figure
+  })
+}
+
+test "a copy of the figure's file may be replaced" with scenarios {
+  with_tool(() => {
+    write_file("copy.txt", roof)
+    expect run_on(roof, "puzzle --pen 24 -o copy.txt") == CommandResult {}
+    expect (saved("figure.txt"), saved("copy.txt")) == (roof, bold_puzzle)
+  })
+}
+
+test "a path that can't be followed is blamed on the option that gave it" with scenarios {
+  with_tool(() => {
+    file_details.make_symlink("loop", "loop")
+    reason = "\"loop\": the path or the operation is invalid\n"
+    expect run_on(roof, "count -o loop")
+      == CommandResult { exit_code: 3, stderr: "how-many: couldn't write the sheet: {reason}" }
+    expect run_command("count --figure loop -o figure.txt")
+      == CommandResult { exit_code: 2, stderr: "how-many: couldn't read the figure: {reason}" }
+    expect run_on("", "count -o loop")
+      == CommandResult { exit_code: 2, stderr: "how-many: the figure has no stroke\n" }
+  })
+}
+
+test "`lines` rewrites its own file all or nothing, whatever fails" with scenarios {
+  with_tool(() => {
+    write_file("roof.txt", roof)
+    check_all_or_nothing("lines --figure roof.txt -o roof.txt")
   })
 }

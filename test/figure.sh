@@ -35,6 +35,16 @@ sort -r kept > shuffled
 "$PROGRAM" lines --figure shuffled -o again
 cmp kept again
 
+# Only `lines` may replace its own file, on a real disk too.
+ln -s again link
+ln again twin
+for name in again ./again "$PWD/again" link twin; do
+  refused 2 'are the same file' --figure again -o "$name"
+done
+"$PROGRAM" lines --figure shuffled -o shuffled
+cmp kept again
+cmp kept shuffled
+
 # A file is judged if it has 5,000 pieces, and not if it has one more.
 awk 'BEGIN { for (x = 0; x < 300; x += 3) for (y = 0; y < 51; y++) print x "," y, x + 1 "," y }' > dashes
 head -n 5001 dashes > over
