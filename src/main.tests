@@ -417,26 +417,46 @@ fn each_tight_figure() -> (Text, Int) {
   ("--figure figure.txt {options}", widest)
 }
 
+fn check_widest_pen(sheet: Str, options: Str, widest: Int) {
+  command = "{sheet} {options}"
+  expect printed("{command} --pen {widest}") == thickened(printed(command), widest)
+
+  write_file("kept", "as it was")
+  for pen in [widest + 1, 24] {
+    refusal = CommandResult {
+      exit_code: 2,
+      stderr: "how-many: --pen {pen} would make this figure's lines run together. "
+        + "The widest that its {sheet} takes is {widest}\n",
+    }
+
+    expect run_command("{command} --pen {pen}") == refusal
+    expect run_command("{command} --pen {pen} -o kept") == refusal
+  }
+
+  expect saved("kept") == "as it was"
+}
+
 test "a pen that would run lines together is refused, for the widest that fits" with scenarios {
   with_tool(() => {
     (options, on_puzzle) = each_tight_figure()
     (sheet, widest) = each(("puzzle", on_puzzle), ("key", on_puzzle - 1))
-    command = "{sheet} {options}"
-    expect printed("{command} --pen {widest}") == thickened(printed(command), widest)
+    check_widest_pen(sheet, options, widest)
+  })
+}
 
-    write_file("kept", "as it was")
-    for pen in [widest + 1, 24] {
-      refusal = CommandResult {
-        exit_code: 2,
-        stderr: "how-many: --pen {pen} would make this figure's lines run together. "
-          + "The widest that its {sheet} takes is {widest}\n",
-      }
+test "a key refuses a pen whose outline would hide a shape's shading" with scenarios {
+  (options, on_key, on_puzzle) = each(
+    ("--frame hexagon --seed 19", 20, 24),
+    ("--figure corner.txt", 17, 22),  // The small triangle's circle is exactly 26 across.
+    ("--figure tile.txt --shape squares", 21, 24),  // The small square's side is 30.
+  )
 
-      expect run_command("{command} --pen {pen}") == refusal
-      expect run_command("{command} --pen {pen} -o kept") == refusal
-    }
-
-    expect saved("kept") == "as it was"
+  with_tool(() => {
+    write_file("corner.txt", "0,0 720,0 0,540 0,0\n52,0 0,39\n")
+    write_file("tile.txt", "0,0 24,0 24,24 0,24 0,0\n1,0 1,1 0,1\n")
+    check_widest_pen("key", options, on_key)
+    expect run_command("key {options} --pen {on_key} -o key.svg") == CommandResult {}
+    expect run_command("puzzle {options} --pen {on_puzzle} -o puzzle.svg") == CommandResult {}
   })
 }
 
