@@ -280,3 +280,39 @@ test "with the widest pen that's taken, no outline touches a line that it misses
   ink = (thumbnail.parts(:outline)[0].pen + thumbnail.parts(:line)[0].pen) / 2.0
   expect ink < F64(gap) * thumbnail.scale()
 }
+
+// Checks the widest pen against the model's measures, and then looks at the key that it draws.
+fn check_boldest_key(puzzle: Puzzle) {
+  lines = puzzle.figure.segments
+  counted = if puzzle.kind is :squares { model.squares(lines) } else { model.triangles(lines) }
+  var most = min(24.0, model.closest_miss(lines) - 1.0 - 4.0)
+  for shape in model.triangles(lines) { most = min(most, model.circle_in(shape) - 1.0 - 4.0) }
+  for shape in counted { most = min(most, model.circle_in(shape) - 5.0 - 4.0) }
+
+  pen = widest_pen(puzzle, 24)
+  expect F64(pen) == (most + 1e-9).floor()
+  expect widest_pen(puzzle, pen) == pen and pen >= svg.default_pen
+  for thumbnail in Paper.of(draw(puzzle, :seeded(1), pen)).pictures()[1..] {
+    expect thumbnail.shows_shading()
+  }
+}
+
+type Length = Int where 30 <= it <= 70
+type Lean = Int where 0 <= it <= 40
+
+test "any small shape shows its shading with the widest pen" (a: Length, b: Length, lean: Lean) {
+  square = polygon([(lean, 0), (lean + a, lean), (a, lean + a), (0, a)])
+  (pieces, kind) = each(
+    (polygon([(lean, 0), (a, b), (0, b)]), Kind.triangles),
+    (square, Kind.squares),
+    (square + [line(lean, 0, a, lean + a)], Kind.squares),
+  )
+
+  puzzle = Puzzle.of(Figure.of(pieces), kind) catch _ { return }
+  check_boldest_key(puzzle)
+}
+
+test "a seeded key shows all its shading with the widest pen" {
+  (total, seed) = each((24, 19), (50, 2))
+  check_boldest_key(each_puzzle(total, seed))
+}

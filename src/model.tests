@@ -175,6 +175,20 @@ pub fn width(corners: [Dot]) -> F64 {
   twice_area / max(distance(p, q), max(distance(q, r), distance(r, p)))
 }
 
+// The diameter of the largest circle in a shape. One that touches all of a triangle's sides has a
+// radius whose inverse is the sum of the heights'.
+pub fn circle_in(corners: [Dot]) -> F64 {
+  if corners.size == 4 { return width(corners) }
+  var inverse = 0.0
+  for at in 0..3 {
+    ((x, y), (x0, y0), (x1, y1)) =
+      (corners[at].floats(), corners[(at + 1) % 3].floats(), corners[(at + 2) % 3].floats())
+    inverse += (x1 - x0).hypot(y1 - y0) / ((x1 - x0) * (y - y0) - (y1 - y0) * (x - x0)).abs()
+  }
+
+  2.0 / inverse
+}
+
 // The tangent of the smallest angle between two pieces that cross.
 pub fn slightest_slope(pieces: [Segment]) -> F64 {
   var slightest = F64.infinity()

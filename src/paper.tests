@@ -81,6 +81,37 @@ pub fn Picture.check_shows(self, lines: [Segment]) {
   }
 }
 
+// Whether a line or an outline, with its round ends and corners, is painted across this place.
+fn Paint.covers(self, x: F64, y: F64) -> Bool {
+  for at, (x0, y0) in @places {
+    (x1, y1) = @places[(at + 1) % @places.size]
+    (dx, dy) = (x1 - x0, y1 - y0)
+    share = (((x - x0) * dx + (y - y0) * dy) / (dx * dx + dy * dy)).clamp(0.0, 1.0)
+    if (x - x0 - share * dx).hypot(y - y0 - share * dy) <= @pen / 2.0 { return true }
+  }
+
+  false
+}
+
+// Whether any of the shading is clear of all the ink. It tries places on a fine grid, in each
+// triangle of a fan that makes up the shape.
+pub fn Picture.shows_shading(self) -> Bool {
+  corners = @parts(:shading)[0].places
+  ink = @parts(:outline) + @parts(:line)
+  for at in 2..corners.size {
+    ((x0, y0), (x1, y1), (x2, y2)) = (corners[0], corners[at - 1], corners[at])
+    for i in 0..=100 {
+      for j in 0..=100 - i {
+        (a, b) = (F64(i) / 100.0, F64(j) / 100.0)
+        (x, y) = (x0 + a * (x1 - x0) + b * (x2 - x0), y0 + a * (y1 - y0) + b * (y2 - y0))
+        if not ink.any(paint => paint.covers(x, y)) { return true }
+      }
+    }
+  }
+
+  false
+}
+
 pub data Paper { page: Bounds, background: Paint, paints: List<Paint> }
 
 pub fn Paper.parts(self, form: Form) -> List<Paint> { @paints.filter(paint => paint.form == form) }

@@ -35,22 +35,10 @@ test "a triangle keeps a white circle that's 4 across" {
 
 test "the smallest square that's counted takes any pen" { expect widest(square_at(0, 0, 30)) == 25 }
 
-// A circle that touches all three sides has a radius whose inverse is the sum of the heights'.
-fn circle_in(corners: [model.Dot]) -> F64 {
-  var inverse = 0.0
-  for at in 0..3 {
-    ((x, y), (x0, y0), (x1, y1)) =
-      (corners[at].floats(), corners[(at + 1) % 3].floats(), corners[(at + 2) % 3].floats())
-    inverse += (x1 - x0).hypot(y1 - y0) / ((x1 - x0) * (y - y0) - (y1 - y0) * (x - x0)).abs()
-  }
-
-  2.0 / inverse
-}
-
 fn check_against_model(figure: Figure, wanted: Coordinate) {
   lines = figure.segments
   var room = model.closest_miss(lines)
-  for corners in model.triangles(lines) { room = min(room, circle_in(corners)) }
+  for corners in model.triangles(lines) { room = min(room, model.circle_in(corners)) }
   expect F64(widest_line(figure, wanted)) == min(F64(wanted), (room + 1e-9).floor() - 4.0)
 }
 
