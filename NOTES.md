@@ -1,13 +1,5 @@
 # Notes
 
-## Open question
-- What should happen when the pen is too wide for the figure? Lines may miss by just 18, and a pen
-  of 21 can fill in a counted triangle, so `--pen` up to 24 clashes with rules 4 and 5. Rule 13
-  forbids choosing another figure. For now the rules win, on just those sheets: they're refused,
-  and the message gives the widest pen that fits. The white that has to be left is 4, as wide as
-  the thinnest line. Is that enough for large print, and would you rather have a thinner pen chosen
-  for you?
-
 ## Rules that must always hold
 1. No reader can find a triangle or a square in the figure that the key missed, even one that's
    tilted, is made of smaller regions, or has a side that was drawn in several pieces.
@@ -31,6 +23,8 @@
 14. Every sheet shows its own figure, and looks as it does alone, whichever other sheets are pasted
     into the same web page and in whatever order.
 15. No command loses the figure in the file that it reads.
+16. Every thumbnail shows its shading, with any pen that's taken.
+17. The default pen fits every figure.
 
 ## Other rules
 - A seeded figure's frame is part of it, and counts if it's the shape that's asked for. Squares
@@ -76,8 +70,11 @@
   key's large figure's are N + 1, and a shaded shape's outline is N + 5. Nothing else depends on it.
 - A sheet's widest lines (N on the puzzle, N + 1 on the key) have to leave 4 of white. So that width
   plus 4 has to fit between a line and each end or crossing that it misses, and as a circle inside
-  each triangle, even if squares are counted. Otherwise the command exits with 2, even after a miss.
-  A key may thus need a pen that's 1 thinner than its puzzle's.
-- The default pen fits every figure, and `count` and `lines` take any pen from 4 to 24.
+  each triangle, even if squares are counted.
+- On a key, the outline (N + 5) and 4 of shading also have to fit as a circle inside each counted
+  shape. An exact fit will do, and circles are measured to within a billionth.
+- A pen that doesn't fit exits with 2, even after a miss, and the message gives the widest that the
+  sheet takes. No thinner pen is chosen for me.
+- `count` and `lines` take any pen from 4 to 24.
 - In `count`, the total has commas as in the key (`1,240 squares`). An area or a group's count has
   none.

@@ -53,12 +53,15 @@ pub fn draw(puzzle: Puzzle, source: Source, pen: PenWidth = svg.default_pen) -> 
 }
 
 // Returns `wanted` if the key has room for it, and otherwise the widest pen that fits. Where the
-// large figure's lines have room, so does an outline, which is 4 wider.
+// large figure's lines keep a gap open, so does an outline, which is 4 wider.
 pub fn widest_pen(puzzle: Puzzle, wanted: PenWidth) -> Int {
   claim result <= wanted
   claim if result >= 0 { room.keeps_gaps(puzzle.figure.segments, result + 1 + 4) }
 
-  room.widest_line(puzzle.figure, wanted + figure_extra) - figure_extra
+  min(
+    room.widest_line(puzzle.figure, wanted + figure_extra) - figure_extra,
+    room.widest_outline(puzzle, wanted + outline_extra) - outline_extra,
+  )
 }
 
 // The key's total and headings, for a newsletter's text.

@@ -403,18 +403,18 @@ test "`count` and `lines` take a pen, and ignore it" with scenarios {
   })
 }
 
-// Each figure comes with the widest pen that its puzzle takes.
-fn each_tight_figure() -> (Text, Int) {
-  if each(true, false) { return ("-n 50 -s 11", 17) }  // Its narrowest gap is 21.6.
+// Each figure comes with the widest pens that its puzzle and its key take.
+fn each_tight_figure() -> (Text, Int, Int) {
+  if each(true, false) { return ("-n 50 -s 11", 17, 16) }  // Its narrowest gap is 21.6.
 
-  (figure, options, widest) = each(
-    ("0,0 720,0 360,600 0,0\n360,18 360,600", "", 14),  // A line ends 18 short of another.
-    ("0,30 18,0 36,30 0,30\n0,720 720,720", "", 16),    // A counted triangle is 30 wide.
-    ("0,0 36,0 36,36 0,36 0,0 36,36\n36,0 0,36\n0,720 720,720", "--shape squares", 10),
+  (figure, options, on_puzzle, on_key) = each(
+    ("0,0 720,0 360,600 0,0\n360,18 360,600", "", 14, 13),  // A line ends 18 short of another.
+    ("0,30 18,0 36,30 0,30\n0,720 720,720", "", 16, 11),    // A counted triangle is 30 wide.
+    ("0,0 36,0 36,36 0,36 0,0 36,36\n36,0 0,36\n0,720 720,720", "--shape squares", 10, 9),
   )
 
   write_file("figure.txt", figure)
-  ("--figure figure.txt {options}", widest)
+  ("--figure figure.txt {options}", on_puzzle, on_key)
 }
 
 fn check_widest_pen(sheet: Str, options: Str, widest: Int) {
@@ -438,8 +438,8 @@ fn check_widest_pen(sheet: Str, options: Str, widest: Int) {
 
 test "a pen that would run lines together is refused, for the widest that fits" with scenarios {
   with_tool(() => {
-    (options, on_puzzle) = each_tight_figure()
-    (sheet, widest) = each(("puzzle", on_puzzle), ("key", on_puzzle - 1))
+    (options, on_puzzle, on_key) = each_tight_figure()
+    (sheet, widest) = each(("puzzle", on_puzzle), ("key", on_key))
     check_widest_pen(sheet, options, widest)
   })
 }

@@ -2,11 +2,15 @@
 // so a wide pen could still close a gap or fill in a shape.
 import ./figure { Figure }
 import ./geometry { Coordinate, Point, Segment }
+import ./puzzle { Puzzle }
 import ./ruler { Share, comes_within, is_near }
 import ./shapes
 
 // The white that has to show between lines. It's as wide as the thinnest line that's ever drawn.
 const min_white = 4
+
+// The shading that has to show inside a shape's outline.
+const min_shading = 4
 
 // Whether each line either passes through each end and crossing, or stays `gap` away from it.
 pub spec fn keeps_gaps(lines: [Segment], gap: Int) -> Bool {
@@ -31,7 +35,7 @@ spec fn is_clear(lines: [Segment], point: Point, gap: Int) -> Bool {
 // Returns `wanted` if lines that wide keep the figure legible, and otherwise the widest that do.
 pub fn widest_line(figure: Figure, wanted: Coordinate) -> Int {
   claim result <= wanted
-  claim if result >= 0 { keeps_gaps(figure.segments, result + 4) }
+  claim every width in 0..=result { keeps_gaps(figure.segments, width + 4) }
 
   var room = narrowest_gap(figure.segments, wanted + min_white)
 
@@ -41,6 +45,17 @@ pub fn widest_line(figure: Figure, wanted: Coordinate) -> Int {
   }
 
   room - min_white
+}
+
+// Returns `wanted` if an outline that wide leaves shading in each counted shape, and otherwise the
+// widest that does.
+pub fn widest_outline(puzzle: Puzzle, wanted: Int) -> Int {
+  var widest = wanted
+  for shape in puzzle.answers {
+    widest = min(widest, inner_diameter(shape.corners(puzzle.figure)) - min_shading)
+  }
+
+  widest
 }
 
 // The least distance by which a line misses an end or a crossing, rounded down, or else `limit` if
@@ -101,13 +116,18 @@ proof fn is_within_more(line: Segment, point: Point, less: Int, more: Int) {
   }
 }
 
-// The diameter of the largest circle in a triangle, rounded down. Lines that wide would fill it in.
+// The diameter of the largest circle in a shape, rounded down. Lines that wide would fill it in.
 fn inner_diameter(corners: [Point]) -> Int {
-  [(ax, ay), (bx, by), (cx, cy)] =
-    corners.map(corner => corner.floats()) else panic("a triangle has three corners")
-  twice_area = ((bx - ax) * (cy - ay) - (by - ay) * (cx - ax)).abs()
-  perimeter = (bx - ax).hypot(by - ay) + (cx - bx).hypot(cy - by) + (ax - cx).hypot(ay - cy)
+  diameter = match corners.map(corner => corner.floats()) {
+    [(ax, ay), (bx, by), (cx, cy)] => {
+      twice_area = ((bx - ax) * (cy - ay) - (by - ay) * (cx - ax)).abs()
+      perimeter = (bx - ax).hypot(by - ay) + (cx - bx).hypot(cy - by) + (ax - cx).hypot(ay - cy)
+      2.0 * twice_area / perimeter
+    }
+    [(ax, ay), (bx, by), _, _] => (bx - ax).hypot(by - ay)
+    else => panic("a shape is a triangle or a square")
+  }
 
   // Square roots aren't exact, and a whole diameter mustn't be rounded down to the one below.
-  (2.0 * twice_area / perimeter + 1e-9).floor().to_int() else panic("a triangle has some size")
+  (diameter + 1e-9).floor().to_int() else panic("a shape has some size")
 }
