@@ -259,6 +259,13 @@ test "a refused file prints nothing, and leaves the file at --out alone" with sc
   })
 }
 
+test "a file may begin with a byte order mark" with scenarios {
+  with_tool(() => {
+    expect run_on("\u{feff}# A roof\n{roof}", "count")
+      == CommandResult { stdout: "3 triangles\n1 region: 2\n2 regions: 1\n" }
+  })
+}
+
 test "a file that can't be read is reported" with scenarios {
   with_tool(() => {
     message = "how-many: couldn't read the figure: \"none.txt\": no such file or folder\n"
