@@ -61,3 +61,34 @@ test "the first bad line is the one that's named" {
 test "what's printed is read back as the same segments" (segments: List<Segment>) {
   expect parse(print(segments)).flat_map(stroke => stroke.pieces) == geometry.in_order(segments)
 }
+
+table Snippet     | text: Str {
+  stroke          | "0,4 4,0"
+  point           | " 8,4"
+  comment         | "# A roof"
+  blank           | " "
+  line_feed       | "\n"
+  carriage_return | "\r"
+  mark            | "\u{feff}"
+}
+
+fn outcome(text: Str) -> (List<Stroke>, BadLine?) {
+  found = parse(text) catch bad { return ([], bad) }
+  (found, none)
+}
+
+test "one byte order mark at the start changes nothing in any file" (snippets: List<Snippet>) {
+  text = snippets.map(snippet => snippet.text).join("")
+  if snippets is [:mark, ..] {
+    expect parse("\u{feff}{text}") fails BadLine { line_number: 1, .. }
+  } else {
+    expect outcome("\u{feff}{text}") == outcome(text)
+  }
+}
+
+test "any other byte order mark, or a part of one, is only allowed in a comment" {
+  expect parse(" \u{feff}# A roof") fails BadLine { line_number: 1, mistake: :not_a_point }
+  expect parse("\n\u{feff}0,0 1,1") fails BadLine { line_number: 2, mistake: :not_a_point }
+  expect parse(concat([[0xef, 0xbb], "0,0 1,1"])) fails BadLine { line_number: 1, .. }
+  expect parse("0,0 1,1 # \u{feff}") == parse("0,0 1,1")
+}
