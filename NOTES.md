@@ -57,9 +57,11 @@
   through a hard link. If the two can't be compared, nothing is saved. They can't see where a pipe
   gets its text, and don't check where the shell sends their output.
 - Accepted files that draw the same ink give the same output, byte for byte.
-- A coordinate is just digits, and may have leading zeros. A comment may be in any encoding. A byte
-  order mark makes a bad line, and so does a carriage return that no line feed follows, even in a
-  comment, where it could hide a stroke.
+- A coordinate is just digits, and may have leading zeros. A comment may be in any encoding. A
+  carriage return that no line feed follows makes a bad line, even in a comment, where it could hide
+  a stroke.
+- One UTF-8 byte order mark at the very start of a file is ignored. Any other makes a bad line,
+  unless it's in a comment.
 - A piece counts toward a file's 5,000 each time it's written. A bad line is reported before that
   limit, and a fault in the figure after it.
 - A rejection names the file's lines that have ink in the fault, and not those that only carry the

@@ -13,10 +13,13 @@ pub table Mistake | message: Str {
 
 pub data BadLine { line_number: Int, mistake: Mistake }
 
+// Some editors put this at the start of a file, and don't show it.
+const byte_order_mark = "\u{feff}"
+
 // Fails at the first bad line. It takes bytes, since a comment may be in any encoding.
 pub fn parse(text: [u8]) -> List<Stroke> {
   var found = List<Stroke>(), line_number = 0
-  unix_text = text.replace("\r\n", "\n")
+  unix_text = (text.strip_prefix(byte_order_mark) else text).replace("\r\n", "\n")
   for line in unix_text.split('\n') {
     line_number += 1
     pieces = parse_line(line) catch mistake { fail BadLine { line_number, mistake } }

@@ -40,7 +40,7 @@ test "nothing but two whole numbers from 0 to 720 is a point" {
     "a,b",
     "4,4\u{c}5,5",
     "4,4\u{a0}",
-    "\u{feff}4,4",
+    "\u{feff}\u{feff}4,4",
   )
 
   expect parse("{word} 0,0") fails BadLine { line_number: 1, mistake: :not_a_point }
