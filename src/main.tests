@@ -89,6 +89,18 @@ test "a key is for the same figure as its puzzle" with scenarios {
   })
 }
 
+test "the left one of a mirrored pair has the earlier thumbnail" with scenarios {
+  (options, number) = each(("-n 39 -s 731", 13), ("-n 55 -s 760", 9))
+  with_tool(() => {
+    expect run_command("key {options} -o key.svg") == CommandResult {}
+    shaded = reader.thumbnails(saved("key.svg")).map(picture => reader.shaded_corners(picture))
+    (first, second) = (shaded[number - 1], shaded[number])
+    expect first.map(corner => corner.1).sorted() == second.map(corner => corner.1).sorted()
+    expect first.sum(corner => corner.0) < second.sum(corner => corner.0)
+    if number == 13 { expect first.has((117.0, 577.2)) }
+  })
+}
+
 test "a key gives the true total when the requested one is missed" with scenarios {
   with_tool(() => {
     run = run_command("key --shape squares --total 0")
