@@ -1,5 +1,6 @@
 // A slow count that works as a reader with a ruler would: it tries sets of points as corners, and
 // checks that each side is inked from end to end. It merges nothing, and calls none of the program.
+import big { Integer }
 import ./geometry { Segment }
 
 // The point (x / w, y / w) in lowest terms, with w > 0.
@@ -232,4 +233,32 @@ pub fn regions(pieces: [Segment], corners: [Dot]) -> Int {
   }
 
   edges.size - inside.size + Set.of(part_of.values()).size
+}
+
+// A shape's area, how far down its middle is and how far across, each times some factor. The
+// figure is enlarged by the w of each dot in `all`, which makes the corners whole.
+fn page_measures(corners: [Dot], all: [Dot]) -> List<Integer> {
+  var xs = List<Integer>(), ys = List<Integer>()
+  var down = Integer.from_int(0), across = Integer.from_int(0)
+  for corner in corners {
+    var factor = Integer.from_int(1)
+    for other in Set.of(all) {
+      if other != corner { factor = factor.mul_int(other.w) }
+    }
+
+    (x, y) = (factor.mul_int(corner.x), factor.mul_int(corner.y))
+    (across, down) = (across.add(x), down.add(y))
+    xs.push(x)
+    ys.push(y)
+  }
+
+  // Any three of a square's corners enclose half of it.
+  area = xs[1].sub(xs[0]).mul(ys[2].sub(ys[0])).sub(ys[1].sub(ys[0]).mul(xs[2].sub(xs[0])))
+  [area.abs(), down, across]
+}
+
+// Whether one shape has to come before another of its kind, if they're in the same group.
+pub fn goes_before(first: [Dot], second: [Dot]) -> Bool {
+  (mine, theirs) = (page_measures(first, first + second), page_measures(second, first + second))
+  (mine[0].compare(theirs[0]), mine[1].compare(theirs[1]), mine[2].compare(theirs[2])) < (0, 0, 0)
 }

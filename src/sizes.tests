@@ -1,4 +1,7 @@
+import ./board { Frame }
 import ./geometry { Segment }
+import ./model
+import ./search { Request }
 import ./shapes { Kind }
 import ./sketch { flag, line, polygon, square_at, square_grid, triangle_grid }
 
@@ -36,4 +39,46 @@ test "the smaller triangle comes first in its group" {
   puzzle = puzzle_of(polygon([(0, 0), (720, 0), (0, 600)]) + [line(0, 600, 500, 0)], :triangles)
   single = groups(puzzle, :seeded(1))[0].shapes
   expect single.map(shape => place_in_group(puzzle.figure, shape).0) == [132_000.0, 300_000.0]
+}
+
+fn dots(puzzle: Puzzle, shape: Shape) -> List<model.Dot> {
+  shape.corners(puzzle.figure).map(corner => model.dot(corner.x, corner.y, corner.scale)).sorted()
+}
+
+fn check_order(puzzle: Puzzle) {
+  for group in groups(puzzle, :seeded(1)) {
+    shown = group.shapes.map(shape => dots(puzzle, shape))
+    for at in 1..shown.size { expect not model.goes_before(shown[at], shown[at - 1]) }
+  }
+}
+
+test "a seeded figure's groups go by area, and then as on a page" {
+  frame = each(Frame.all)
+  kind: Kind = if frame is :square { each(Kind.all) } else { :triangles }
+  (total, seed) = each((24, 1), (39, 731), (55, 760))
+  check_order(search.make(Request { kind, frame, total, seed }))
+}
+
+type Nudge = Int where 0 <= it <= 30
+
+// The triangle's sides overshoot, so its corners are at fractions. Its twin is a mirror image,
+// which may be upside down at nearly the same height, and may have one side moved very slightly.
+test "shapes that tie, or nearly do, are in the model's order" (a: Nudge, b: Nudge, c: Nudge) {
+  (is_flipped, slip) = (each(false, true), each(0, 1))
+  sides = [line(0, 240 + a, 330, 255), line(20 + b, 330, 190, 0), line(140, 0, 280 + c, 330)]
+  middle = model.triangles(sides)[0].sum(corner => corner.floats().1) / 3.0
+  level = (2.0 * middle).round().to_int() else panic("a middle is a number")
+  (top, way) = if is_flipped { (200 + level, -1) } else { (200, 1) }
+
+  var pieces = List<Segment>()
+  for at, side in sides {
+    (start, end, tilt) = (side.start, side.end, if at == 0 { slip } else { 0 })
+    pieces.push(line(start.x, 200 + start.y, end.x, 200 + end.y))
+    pieces.push(
+      line(720 - start.x, top + way * start.y + tilt, 720 - end.x, top + way * end.y - tilt)
+    )
+  }
+
+  if each(false, true) { pieces.reverse() }
+  check_order(puzzle_of(pieces, :triangles))
 }
