@@ -44,7 +44,8 @@
 - Seeded figures are symmetric, unless the search's first 100 attempts all miss the total.
 - Of two figures that are as near to the total, the one with fewer lines wins, symmetric or not.
 - Size in the key is the number of regions for triangles, and the exact area for squares.
-- The key goes from the smallest size up. Within a group it goes by area, and then as on a page.
+- The key goes from the smallest size up. Within a group it goes by exact area, and then as on a
+  page: the higher middle first, and then the left one. A middle is the average of the corners.
 - The puzzle shows its seed if it has one, and never its total.
 - Two seeds may give the same figure, most often for a small total. The same seed with a nearby
   total may give one that differs by just a line or two.

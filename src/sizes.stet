@@ -1,6 +1,7 @@
 // Sorts a puzzle's shapes into groups of one size.
+import big { Integer }
 import ./figure { Figure }
-import ./geometry { extent }
+import ./geometry { Point, extent }
 import ./puzzle { Puzzle }
 import ./regions { Web }
 import ./shapes { Shape }
@@ -30,13 +31,22 @@ pub fn groups(puzzle: Puzzle, source: Source) -> List<Group> {
   claim every group in result { group.shapes.size > 0 }
 
   web = Web.of(puzzle.figure)
-  ordered = puzzle.answers.sorted_by(shape => place_in_group(puzzle.figure, shape))
+  ordered = by_rank(puzzle)
   var entries =
     ordered.map(shape => Measured { shape, measure: measure(puzzle.figure, web, source, shape) })
   spec unsorted = entries
   prove unsorted.map(entry => entry.shape) == ordered
   entries.sort_with((a, b) => a.measure.is_below(b.measure))
   gather(entries)
+}
+
+fn by_rank(puzzle: Puzzle) -> List<Shape> {
+  claim is_permutation(result, puzzle.answers)
+
+  var ranked = puzzle.answers.map(shape => (shape, Rank.of(shape.corners(puzzle.figure))))
+  prove ranked.map(pair => pair.0) == puzzle.answers
+  ranked.sort_with((a, b) => a.1.is_before(b.1))
+  ranked.map(pair => pair.0)
 }
 
 // Starts a new group wherever the measure changes.
@@ -88,17 +98,51 @@ fn Measure.is_below(self, other: Measure) -> Bool {
   i128(mine.0) * theirs.1 < i128(theirs.0) * mine.1
 }
 
-// Orders shapes by area, and then as on a page. It's rounded so that a shape and its mirror image
-// tie, and it only decides where a thumbnail goes within its group.
-fn place_in_group(figure: Figure, shape: Shape) -> (F64, F64, F64) {
-  corners = shape.corners(figure).map(corner => corner.floats())
-  var twice_area = 0.0, x_sum = 0.0, y_sum = 0.0
-  for at, (x, y) in corners {
-    (next_x, next_y) = corners[(at + 1) % corners.size]
-    twice_area += x * next_y - next_x * y
-    x_sum += x
-    y_sum += y
+// It needn't be in lowest terms.
+data Fraction { top: i128, bottom: i128 } where bottom > 0
+
+// Returns a number with the sign of their difference. Integers of any size are slow, so they're
+// only used where a product is too large for an i128.
+fn Fraction.compare(self, other: Fraction) -> Int {
+  if @top.checked_mul(other.bottom) is some(mine)
+      and other.top.checked_mul(@bottom) is some(theirs) {
+    return if mine < theirs { -1 } else if mine > theirs { 1 } else { 0 }
   }
 
-  (twice_area.abs().round(), y_sum.round(), x_sum.round())
+  product(@top, other.bottom).compare(product(other.top, @bottom))
+}
+
+fn product(a: i128, b: i128) -> Integer { Integer.from_i128(a).mul(Integer.from_i128(b)) }
+
+// What decides where a thumbnail goes within its group. It's exact, since any rounding would part
+// some shapes that tie, and tie some that don't.
+data Rank { area: Fraction, middle_y: Fraction, middle_x: Fraction }
+
+fn Rank.of(corners: [Point]) -> Rank {
+  var common: i128 = 1
+  for corner in corners { common *= corner.scale }
+
+  // These are all enlarged by `common`, which makes them whole.
+  var twice_area: i128 = 0, x_sum: i128 = 0, y_sum: i128 = 0
+  for at, here in corners {
+    next = corners[(at + 1) % corners.size]
+    factor = common / here.scale
+    twice_area += factor / next.scale * (here.x * next.y - next.x * here.y)
+    x_sum += factor * here.x
+    y_sum += factor * here.y
+  }
+
+  Rank {
+    area: Fraction { top: twice_area.abs(), bottom: common * 2 },
+    middle_y: Fraction { top: y_sum, bottom: common * corners.size },
+    middle_x: Fraction { top: x_sum, bottom: common * corners.size },
+  }
+}
+
+// Orders shapes by area, and then as on a page.
+fn Rank.is_before(self, other: Rank) -> Bool {
+  var order = @area.compare(other.area)
+  if order == 0 { order = @middle_y.compare(other.middle_y) }
+  if order == 0 { order = @middle_x.compare(other.middle_x) }
+  order < 0
 }

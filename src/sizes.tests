@@ -1,5 +1,5 @@
 import ./board { Frame }
-import ./geometry { Segment }
+import ./geometry { Point, Segment }
 import ./model
 import ./search { Request }
 import ./shapes { Kind }
@@ -38,7 +38,9 @@ test "squares are grouped by area, however they're cut up or tilted" {
 test "the smaller triangle comes first in its group" {
   puzzle = puzzle_of(polygon([(0, 0), (720, 0), (0, 600)]) + [line(0, 600, 500, 0)], :triangles)
   single = groups(puzzle, :seeded(1))[0].shapes
-  expect single.map(shape => place_in_group(puzzle.figure, shape).0) == [132_000.0, 300_000.0]
+  areas = single.map(shape => Rank.of(shape.corners(puzzle.figure)).area)
+  expect areas.map(area => (area.top / area.bottom, area.top % area.bottom))
+    == [(66_000, 0), (150_000, 0)]
 }
 
 fn dots(puzzle: Puzzle, shape: Shape) -> List<model.Dot> {
@@ -81,4 +83,16 @@ test "shapes that tie, or nearly do, are in the model's order" (a: Nudge, b: Nud
 
   if each(false, true) { pieces.reverse() }
   check_order(puzzle_of(pieces, :triangles))
+}
+
+fn square_rank(side: Int, scale: Int) -> Rank {
+  Rank.of([(0, 0), (side, 0), (side, side), (0, side)].map(((x, y)) => Point { x, y, scale }))
+}
+
+test "the largest squares are ranked exactly, with the largest denominators" {
+  (finest, scale) = (2 * 720 * 720, each(1, 1_000_003))
+  frame = square_rank(720 * scale, scale)
+  (same, smaller) = (square_rank(720 * finest, finest), square_rank(720 * finest - 1, finest))
+  expect not same.is_before(frame) and not frame.is_before(same)
+  expect smaller.is_before(frame) and not frame.is_before(smaller)
 }
