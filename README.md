@@ -11,7 +11,7 @@ Build it with `stet release -o out/how-many`. Then:
 
 Two more commands give text. `count` prints the total and the key's groups, for a newsletter, and
 `lines` prints the figure as a file that you can keep or change. Give any of the four the same
-options, and they use the same figure.
+options, and they use the same figure. Sheets can be pasted into one web page, in any order.
 
 A puzzle about squares has no oblong that could pass for one: each oblong's short side is less than
 nine tenths of its long side, which is proved. **A square puzzle that was made before this rule
@@ -32,8 +32,14 @@ Totals up to 200 take a second or two at most. One that no figure can hold takes
 The most squares that the search finds is about 1,300, as measured with seeds 1 to 3.
 
 It exits with 0 if all went well, and with 1 if it wrote a figure that misses the requested total.
-2 means a wrong option, a `--figure` file that can't be used or a pen that's too wide for the figure,
-3 that the output couldn't be saved, and 4 that your figure is rejected.
+2 means a wrong option, a `--figure` file that can't be used or would be lost, or a pen that's too
+wide for the figure, 3 that the output couldn't be saved, and 4 that your figure is rejected.
+
+## Limits
+- A key may need a thinner pen than its puzzle.
+- Different seeds often give the same figure. At the default total, 20 of seeds 1 to 52 share one.
+- After a miss, the key needs the total that you requested, and not the one that was found.
+- A plain grid of 10 by 10 is rejected for squares, since its 9 by 10 oblongs could pass for them.
 
 ## Bolder lines
 Printed 9 cm wide, a figure's lines are half a millimeter thick. For large print or a photocopy,
@@ -51,6 +57,8 @@ a triangle. If less than half a millimeter of white would be left, no sheet is m
     how-many: --pen 24 would make this figure's lines run together. The widest that its puzzle takes is 17
 
 Use that pen, or another seed. The key's large figure is drawn 1 wider, so here the key takes 16.
+A key also needs room in each counted shape for a circle as wide as its outline, which is the pen
+plus 5, and 4 of shading. So with `--frame hexagon --seed 19`, the puzzle takes 24 and the key 20.
 
 ## A figure of your own
 Draw it on graph paper, and write each stroke on a line, as the points that it goes through. Save
@@ -83,6 +91,8 @@ units. If you add the stroke `0,22 10,22 20,23`, the figure is rejected:
     how-many: line 4: strokes make a shallow angle at 10,22
 
 To change a seeded figure, start from `out/how-many lines --total 27 --seed 8 -o mine.txt`.
+Only `lines` may save over the file that it reads, which keeps the figure but not your comments.
+The other commands refuse if `--out` and `--figure` are the same file, by any name or link.
 
 ## What's proved
 src/ruler.stet says what a triangle, a square, a near square, a distance, an angle and a width are,
@@ -113,6 +123,8 @@ can only be drawn from a figure that has passed.
   segments and no others, all moved alike and enlarged by the largest whole factor that fits.
 - A file with a stroke, no bad line and at most 5,000 pieces is only refused for a fault above,
   though its sheet may still be refused for too wide a pen. A file with more pieces is never taken.
+- `puzzle`, `key` and `count` only save to `--out` once the system has said that it isn't the file
+  that they read. No other file is written.
 
 **The pen**
 - The pen never changes the figure. What's proved is that your options come to the same shape,
@@ -139,10 +151,13 @@ Some arithmetic and indexes are checked at run time, as is that a bare frame is 
   Each shape has one numbered thumbnail, nothing overlaps or leaves the page, and pens, colors and
   shapes can be seen. They estimate how wide words are in DejaVu Sans, which is wider than the fonts
   that the sheets ask for, and use no real viewer.
+- That each sheet looks as it does alone when others share its page. A figure's id is a 64-bit hash
+  of its lines, so two figures are very unlikely to get the same one.
 - That strokes get the pen's widths and nothing else changes, that the figure's lines never fill in
-  a triangle, and that a pen is only refused if it doesn't fit. That a shape's shading shows is only
-  tested with the default pen, and a wide pen's outline can hide it (see REVIEWS.md).
-- The sizes that shapes are grouped by, and that each heading is true of the thumbnails under it.
+  a triangle, and that a pen is only refused if it doesn't fit. That each thumbnail shows some
+  shading with the widest pen that's taken.
+- The sizes that shapes are grouped by, their order within a group, and that each heading is true of
+  the thumbnails under it.
 - That the same options keep their figure. Scripts pin about 100, of both shapes and in every frame,
   and a slow one pins 600 square puzzles. A change that moved only others would get past them.
 - That the search reaches a total (each from 1 to 60 in every frame, and each from 1 to 200 for
@@ -153,6 +168,7 @@ Some arithmetic and indexes are checked at run time, as is that a bare frame is 
 - Reading a file, and naming its first bad line. The words, line numbers and place in a rejection.
 - That files with the same ink give the same output, what `count` and `lines` print, and that what
   `lines` prints is read back with the same lines and shapes.
+- That a file is known by its other names and links, and that `lines` rewrites it all or nothing.
 
 Two scripts are run by hand: `slow/largest.sh` tries the largest totals, and `slow/squares.sh` the
 totals of squares up to 200.

@@ -1,5 +1,8 @@
 # Reviews
 
+The three bugs below were fixed on 2027-01-08, and a byte order mark at the start of a file is now
+ignored. The owner decided that the other questions stand as built.
+
 ## 2027-01-08, after `--pen` (88eb4a2)
 
 ### Bug: a bold key fills in its smallest shapes, so they aren't shaded
