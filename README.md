@@ -54,7 +54,7 @@ The pen never changes the figure or its total, so a bold puzzle matches a key th
 a triangle. If less than half a millimeter of white would be left, no sheet is made:
 
     $ out/how-many puzzle --total 50 --seed 11 --pen 24
-    how-many: --pen 24 would make this figure's lines run together. The widest that its puzzle takes is 17
+    how-many: --pen 24 would make this figure's lines run together. At the widest, its puzzle takes 17
 
 Use that pen, or another seed. The key's large figure is drawn 1 wider, so here the key takes 16.
 A key also needs room in each counted shape for a circle as wide as its outline, which is the pen

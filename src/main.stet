@@ -193,10 +193,7 @@ fn main() -> u8 {
   widest = options.sheet.widest_pen(puzzle, options.pen)
   if widest < options.pen {
     problem = "--pen {options.pen} would make this figure's lines run together"
-    return report(
-      pen_too_wide,
-      "{problem}. The widest that its {options.sheet.name} takes is {widest}",
-    )
+    return report(pen_too_wide, "{problem}. At the widest, its {options.sheet.name} takes {widest}")
   }
 
   output = options.sheet.text(puzzle, source, options.pen)

@@ -445,7 +445,7 @@ fn check_widest_pen(sheet: Str, options: Str, widest: Int) {
     refusal = CommandResult {
       exit_code: 2,
       stderr: "how-many: --pen {pen} would make this figure's lines run together. "
-        + "The widest that its {sheet} takes is {widest}\n",
+        + "At the widest, its {sheet} takes {widest}\n",
     }
 
     expect run_command("{command} --pen {pen}") == refusal

@@ -65,7 +65,7 @@ test "$(grep -c 'class="thumbnail"' key.svg)" = 4784
 "$PROGRAM" count --figure grid | grep -qx '4,784 triangles'
 
 # A pen is measured against all of those triangles, and against each of the mesh's gaps.
-refused 2 'its key takes is 17$' --figure grid --pen 24
+refused 2 'its key takes 17$' --figure grid --pen 24
 "$PROGRAM" key --figure grid --pen 17 -o key.svg
 test "$(grep -c 'stroke-width="22"' key.svg)" = 4784
-refused 2 'its key takes is 13$' --figure mesh --pen 24
+refused 2 'its key takes 13$' --figure mesh --pen 24
