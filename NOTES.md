@@ -1,10 +1,10 @@
 # Notes
 
 ## Open question
-- Should a key's 4 of shading also be clear of the lines inside a counted square? For now it's
+- Should a key's 4 of shading also be clear of the lines inside a counted shape? For now it's
   measured against the outline alone, as the ticket words it. With the strokes
   `0,0 50,0 50,50 0,50 0,0 50,50` and `0,100 720,100`, `key --shape squares` takes a pen of 24, and
-  the diagonal leaves two specks of shading that are under 3 wide. Triangles aren't affected.
+  the diagonal leaves two specks of shading that are under 3 wide.
 
 ## Rules that must always hold
 1. No reader can find a triangle or a square in the figure that the key missed, even one that's
