@@ -162,6 +162,13 @@ test "`count` gives the total, and then the key's groups in order" with scenario
   })
 }
 
+test "`count` gives a seeded square's area as a share of the frame" with scenarios {
+  with_tool(() => {
+    expect printed("count --shape squares -n 9")
+      == "9 squares\n1/16 of the frame: 4\n1/4 of the frame: 4\nThe whole frame: 1\n"
+  })
+}
+
 test "`count` reports a miss and saves a file as `key` does" with scenarios {
   with_tool(() => {
     message = "how-many: this figure has 1 square, the nearest to 0 that was found\n"
@@ -246,6 +253,12 @@ test "a refused file prints nothing, and leaves the file at --out alone" with sc
       "--shape squares",
       4,
       "lines 1 and 2: there's a near square, with corners at 0,0 9,0 9,10 0,10",
+    ),
+    (
+      "0,0 30,0 30,30 0,30 0,0\n1,0 1,1 0,1\n",
+      "--shape squares",
+      4,
+      "lines 1 and 2: a shape is too small, with corners at 0,0 1,0 1,1 0,1",
     ),
     (
       "# A roof\n0,4 4,0 8,4 0,4\n4,0 4.5,4\n",
@@ -585,5 +598,56 @@ test "`lines` rewrites its own file all or nothing, whatever fails" with scenari
   with_tool(() => {
     write_file("roof.txt", roof)
     check_all_or_nothing("lines --figure roof.txt -o roof.txt")
+  })
+}
+
+test "`lines` replaces its own file with the merged lines, which count the same" with scenarios {
+  with_tool(() => {
+    write_file("roof.txt", "# A roof\n{roof}")
+    expect run_command("lines --figure roof.txt -o roof.txt") == CommandResult {}
+    expect saved("roof.txt") == "0,4 4,0\n0,4 8,4\n4,0 4,4\n4,0 8,4\n"
+    expect run_command("count --figure roof.txt -n 4") == CommandResult {
+      exit_code: 1,
+      stdout: "3 triangles\n1 region: 2\n2 regions: 1\n",
+      stderr: "how-many: this figure has 3 triangles, and not 4\n",
+    }
+  })
+}
+
+// Every case misses its total, and has an --out that can't be compared with the figure's file.
+test "a fault in the figure is told first, then the pen, then --out, then a miss" with scenarios {
+  (figure, pen, exit_code, message) = each(
+    ("# A slight bend\n0,0 10,0 20,1\n", 24, 4, "line 2: strokes make a shallow angle at 10,0"),
+    (
+      "0,0 720,0 360,600 0,0\n360,18 360,600\n",
+      15,
+      2,
+      "--pen 15 would make this figure's lines run together. At the widest, its puzzle takes 14",
+    ),
+    (roof, 24, 3, "couldn't write the sheet: \"figure.txt/out\": it isn't a folder"),
+  )
+
+  with_tool(() => {
+    refusal = CommandResult { exit_code, stderr: "how-many: {message}\n" }
+    expect run_on(figure, "puzzle -n 9 --pen {pen} -o figure.txt/out") == refusal
+    if exit_code != 2 {
+      expect run_on(figure, "count -n 4 -o figure.txt/out") == refusal
+    }
+  })
+}
+
+test "a pen that doesn't fit is told, and not the miss" with scenarios {
+  with_tool(() => {
+    run = run_on("0,0 720,0 360,600 0,0\n360,18 360,600\n", "puzzle --pen 15 -n 9")
+    expect (run.exit_code, run.stdout) == (2, "") and run.stderr.ends_with("its puzzle takes 14\n")
+  })
+}
+
+test "lines inside a counted shape don't count against its shading" with scenarios {
+  with_tool(() => {
+    cut_square = "0,0 50,0 50,50 0,50 0,0 50,50\n0,100 720,100\n"
+    expect run_on(cut_square, "key --shape squares --pen 24 -o key.svg") == CommandResult {}
+    expect reader.thumbnails(saved("key.svg")).size == 1
+    expect saved("key.svg").count("stroke-width=\"29\"") == 1
   })
 }
