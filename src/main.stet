@@ -2,6 +2,7 @@ import cli
 import io
 import system
 import ./board { Frame }
+import ./drawing { Drawing }
 import ./intake
 import ./key
 import ./puzzle { Puzzle }
@@ -54,6 +55,8 @@ const pen_too_wide: u8 = 2
 const write_failed: u8 = 3
 const rejected_figure: u8 = 4
 
+data Failure { exit_code: u8, message: Text }
+
 fn Options.request(self) -> Request {
   claim result.kind == @shape and result.total == (@total else 24) and result.seed == (@seed else 1)
 
@@ -75,27 +78,41 @@ pub proof fn pen_never_changes_the_search(options: Options, pen: PenWidth) {
   claim Options { ..options, pen }.request() == options.request()
 }
 
-fn report(exit_code: u8, message: Str) -> u8 {
-  io.report(exit_code, "how-many: {system.unquoted_line(message)}")
+// Whether saving the output would replace the figure's file with something that isn't the figure.
+type Overwrite = harmless | loses_figure | unknown(io.Error)
+
+fn Options.overwrite(self) -> Overwrite {
+  (some(figure), some(out)) = (@figure, @out) else return :harmless
+  if @sheet is :lines { return :harmless }
+  is_same = io.is_same_file(figure.path(), out.path()) catch e { return :unknown(e) }
+  if is_same { :loses_figure } else { :harmless }
 }
 
-// Whether saving the sheet would replace the figure's file with something that isn't the figure.
-fn Options.would_lose_figure(self) -> Bool {
-  (some(figure), some(out)) = (@figure, @out) else return false
-  @sheet is not :lines and io.is_same_file(figure.path(), out.path())
-}
-
-// Reads the figure from its file, or else searches for one.
-fn Options.puzzle(self) -> (Puzzle, Source) {
+// Reads the figure from its file, or else searches for one. It comes with the total that's
+// expected of it, if there is one.
+fn Options.puzzle(self) -> (Puzzle, Source, Total?) {
   claim if @figure is none { intake.accept never called } else { search.make never called }
 
   if @figure is some(file) {
-    (puzzle, drawing) = intake.accept(io.read(file.path()), @shape)
-    return (puzzle, :drawn(drawing))
+    (puzzle, drawing) = read_figure(file.path(), @shape)
+    return (puzzle, :drawn(drawing), @total)
   }
 
   request = @request()
-  (search.make(request), :seeded(request.seed))
+  (search.make(request), :seeded(request.seed), request.total)
+}
+
+fn read_figure(path: Path, kind: Kind) -> (Puzzle, Drawing) {
+  text = io.read(path) catch e {
+    fail Failure { exit_code: unusable_file, message: "couldn't read the figure: {e}" }
+  }
+
+  intake.accept(text, kind) catch refusal {
+    fail match refusal {
+      :unusable(message) => Failure { exit_code: unusable_file, message }
+      :rejected(message) => Failure { exit_code: rejected_figure, message }
+    }
+  }
 }
 
 // Returns `wanted` if the sheet stays legible with it, and otherwise the widest pen that would do.
@@ -109,6 +126,14 @@ fn Sheet.widest_pen(self, puzzle: Puzzle, wanted: PenWidth) -> Int {
   }
 }
 
+fn Sheet.check_pen(self, puzzle: Puzzle, pen: PenWidth) {
+  widest = @widest_pen(puzzle, pen)
+  if widest >= pen { return }
+  problem = "--pen {pen} would make this figure's lines run together"
+  message = "{problem}. At the widest, its {@name} takes {widest}"
+  fail Failure { exit_code: pen_too_wide, message }
+}
+
 fn Sheet.text(self, puzzle: Puzzle, source: Source, pen: PenWidth) -> Text {
   match self {
     :puzzle => question.draw(puzzle, source, pen)
@@ -119,6 +144,39 @@ fn Sheet.text(self, puzzle: Puzzle, source: Source, pen: PenWidth) -> Text {
       :drawn(drawing) => strokes.print(drawing.figure.segments)
     }
   }
+}
+
+fn check_total(puzzle: Puzzle, source: Source, expected: Total) {
+  if puzzle.total() == expected { return }
+  found = puzzle.kind.counted(puzzle.total())
+  message = match source {
+    :seeded(_) => "this figure has {found}, the nearest to {expected} that was found"
+    :drawn(_) => "this figure has {found}, and not {expected}"
+  }
+
+  fail Failure { exit_code: missed_total, message }
+}
+
+fn Failure.same_file() -> Failure {
+  message = "--out and --figure are the same file, so the figure would be lost"
+  Failure { exit_code: unusable_file, message }
+}
+
+fn Failure.unwritable(reason: io.Error) -> Failure {
+  Failure { exit_code: write_failed, message: "couldn't write the sheet: {reason}" }
+}
+
+// The first step that fails is the one that's reported.
+fn carry_out(options: Options) fails Failure {
+  overwrite = options.overwrite()
+  if overwrite is :loses_figure { fail Failure.same_file() }
+  (puzzle, source, expected) = options.puzzle()
+  options.sheet.check_pen(puzzle, options.pen)
+  if overwrite is :unknown(reason) { fail Failure.unwritable(reason) }
+
+  output = options.sheet.text(puzzle, source, options.pen)
+  io.save_or_print(options.out?.path(), add => add(output)) catch e { fail Failure.unwritable(e) }
+  if expected is some(total) { check_total(puzzle, source, total) }
 }
 
 spec fn was_made(puzzle: Puzzle) -> Bool {
@@ -169,47 +227,9 @@ fn main() -> u8 {
   }
 
   options = cli.read<Options>("how-many") catch e { return cli.report(e) }
-
-  // If the files can't be compared, nothing is saved. But any fault in the figure is told first.
-  var unusable_path: io.Error? = none
-  would_lose_figure = options.would_lose_figure() catch e {
-    unusable_path = e
-    false
+  carry_out(options) catch failure {
+    return io.report(failure.exit_code, "how-many: {system.unquoted_line(failure.message)}")
   }
 
-  if would_lose_figure {
-    problem = "--out and --figure are the same file, so the figure would be lost"
-    return report(unusable_file, problem)
-  }
-
-  (puzzle, source) = options.puzzle() catch e {
-    return match e {
-      io.Error(reason) => report(unusable_file, "couldn't read the figure: {reason}")
-      intake.Refusal(:unusable(message)) => report(unusable_file, message)
-      intake.Refusal(:rejected(message)) => report(rejected_figure, message)
-    }
-  }
-
-  widest = options.sheet.widest_pen(puzzle, options.pen)
-  if widest < options.pen {
-    problem = "--pen {options.pen} would make this figure's lines run together"
-    return report(pen_too_wide, "{problem}. At the widest, its {options.sheet.name} takes {widest}")
-  }
-
-  output = options.sheet.text(puzzle, source, options.pen)
-  {
-    if unusable_path is some(problem) { fail problem }
-    io.save_or_print(options.out?.path(), add => add(output))
-  } catch e {
-    return report(write_failed, "couldn't write the sheet: {e}")
-  }
-
-  wanted: Total? = if source is :seeded(_) { options.request().total } else { options.total }
-  total = wanted else return 0
-  if puzzle.total() == total { return 0 }
-  found = puzzle.kind.counted(puzzle.total())
-  report(missed_total, match source {
-    :seeded(_) => "this figure has {found}, the nearest to {total} that was found"
-    :drawn(_) => "this figure has {found}, and not {total}"
-  })
+  0
 }
