@@ -1,9 +1,9 @@
 // Traces a fault in an enlarged figure back to the editor's file.
+import ./decimals
 import ./drawing { Drawing }
 import ./fault { Fault }
 import ./geometry { Point, Segment }
 import ./legibility { min_gap }
-import ./svg
 
 pub fn message(drawing: Drawing, fault: Fault) -> Text {
   (reason, places): (Str, List<Point>) = match fault {
@@ -13,7 +13,7 @@ pub fn message(drawing: Drawing, fault: Fault) -> Text {
     :near_square(_, corners) => ("there's a near square, with corners", copy corners)
   }
 
-  in_file = places.map(place => svg.coordinates(drawing.zoom.undone(place))).join(" ")
+  in_file = places.map(place => decimals.coordinates(drawing.zoom.undone(place))).join(" ")
   "{listed(line_numbers(drawing, fault))}: {reason} at {in_file}"
 }
 

@@ -38,7 +38,8 @@ pub fn Point.reduced(self) -> Point {
   Point { x: @x / common, y: @y / common, scale: @scale / common }
 }
 
-// For drawing only.
+// These are rounded, so they never decide a count or a rejection. They're for what's shown, and for
+// the circle inside a shape, which limits the pen.
 pub fn Point.floats(self) -> (F64, F64) { (F64(@x) / F64(@scale), F64(@y) / F64(@scale)) }
 
 // Orders points from left to right, and then downward. Along any one line, that's the order in

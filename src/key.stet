@@ -1,5 +1,6 @@
 // The sheet that settles arguments: the total, and each shape shaded in a thumbnail of its own.
 import markup
+import ./decimals
 import ./figure { Figure }
 import ./layout { Cell, Heading, thumbnail_width }
 import ./puzzle { Puzzle }
@@ -91,7 +92,7 @@ fn heading(kind: Kind, at: Heading) -> Html {
 // The shading goes under the figure, so that its regions show. The outline goes on top, so that the
 // shape still stands out in a black and white print.
 fn thumbnail(figure: Figure, stencil: Stencil, cell: Cell, number: Int, pen: PenWidth) -> Html {
-  points = cell.shape.corners(figure).map(corner => svg.coordinates(corner.floats())).join(" ")
+  points = cell.shape.corners(figure).map(corner => decimals.coordinates(corner.floats())).join(" ")
   shading: Html = """
     <polygon points="{points}" fill="{shade}"/>
     """

@@ -16,7 +16,7 @@ import ./svg { PenWidth }
 
 // Makes a shape-counting puzzle, as SVG. The same options always give the same figure.
 data Options {
-  sheet: Sheet,
+  command: Command,
   shape: Kind = :triangles,  // what to count
   figure: cli.File?,  // a file of your own strokes, such as 0,4 4,0 8,4 0,4, to use with no search
   frame: Frame?,  // the figure's outline, which by default is the shape that's counted
@@ -29,14 +29,14 @@ data Options {
     "--figure can't go with --seed or --frame",
     shape is :triangles or (frame else :square) is :square, "squares need --frame square"
 
-type Sheet =
+type Command =
   | puzzle  // the figure and its question
   | key     // the total, and a thumbnail of each shape
   | count   // the total, and how many there are of each size, as text
   | lines   // the ends of each line in the figure, as text
 
 Options is cli.Cli {
-  sheet as "COMMAND",
+  command as "COMMAND",
   shape as "--shape",
   figure as "--figure",
   frame as "--frame",
@@ -83,7 +83,7 @@ type Overwrite = harmless | loses_figure | unknown(io.Error)
 
 fn Options.overwrite(self) -> Overwrite {
   (some(figure), some(out)) = (@figure, @out) else return :harmless
-  if @sheet is :lines { return :harmless }
+  if @command is :lines { return :harmless }
   is_same = io.is_same_file(figure.path(), out.path()) catch e { return :unknown(e) }
   if is_same { :loses_figure } else { :harmless }
 }
@@ -115,8 +115,8 @@ fn read_figure(path: Path, kind: Kind) -> (Puzzle, Drawing) {
   }
 }
 
-// Returns `wanted` if the sheet stays legible with it, and otherwise the widest pen that would do.
-fn Sheet.widest_pen(self, puzzle: Puzzle, wanted: PenWidth) -> Int {
+// Returns `wanted` if the output stays legible with it, and otherwise the widest pen that would do.
+fn Command.widest_pen(self, puzzle: Puzzle, wanted: PenWidth) -> Int {
   if wanted == svg.default_pen { return wanted }  // A figure with no room for this was rejected.
 
   match self {
@@ -126,7 +126,7 @@ fn Sheet.widest_pen(self, puzzle: Puzzle, wanted: PenWidth) -> Int {
   }
 }
 
-fn Sheet.check_pen(self, puzzle: Puzzle, pen: PenWidth) {
+fn Command.check_pen(self, puzzle: Puzzle, pen: PenWidth) {
   widest = @widest_pen(puzzle, pen)
   if widest >= pen { return }
   problem = "--pen {pen} would make this figure's lines run together"
@@ -134,7 +134,7 @@ fn Sheet.check_pen(self, puzzle: Puzzle, pen: PenWidth) {
   fail Failure { exit_code: pen_too_wide, message }
 }
 
-fn Sheet.text(self, puzzle: Puzzle, source: Source, pen: PenWidth) -> Text {
+fn Command.output(self, puzzle: Puzzle, source: Source, pen: PenWidth) -> Text {
   match self {
     :puzzle => question.draw(puzzle, source, pen)
     :key => key.draw(puzzle, source, pen)
@@ -171,10 +171,10 @@ fn carry_out(options: Options) fails Failure {
   overwrite = options.overwrite()
   if overwrite is :loses_figure { fail Failure.same_file() }
   (puzzle, source, expected) = options.puzzle()
-  options.sheet.check_pen(puzzle, options.pen)
+  options.command.check_pen(puzzle, options.pen)
   if overwrite is :unknown(reason) { fail Failure.unwritable(reason) }
 
-  output = options.sheet.text(puzzle, source, options.pen)
+  output = options.command.output(puzzle, source, options.pen)
   io.save_or_print(options.out?.path(), add => add(output)) catch e { fail Failure.unwritable(e) }
   if expected is some(total) { check_total(puzzle, source, total) }
 }
@@ -210,7 +210,7 @@ fn main() -> u8 {
   // Only `lines`, whose output is the figure, may be saved over the file that it came from.
   claim never uses files except [files.read, io.save_or_print]
   claim before io.save_or_print(out, _) {
-    if out is some(path) { is_apart_from_figure(path) or Sheet.text(:lines) called }
+    if out is some(path) { is_apart_from_figure(path) or Command.output(:lines) called }
   }
 
   claim before question.draw(drawn, _, _) { was_made(drawn) }

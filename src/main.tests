@@ -275,9 +275,9 @@ test "a refused file prints nothing, and leaves the file at --out alone" with sc
   refusal = CommandResult { exit_code, stderr: "how-many: {message}\n" }
   with_tool(() => {
     write_file("kept", "as it was")
-    for sheet in Sheet.all {
-      expect run_on(figure, "{sheet.name} {options}") == refusal
-      expect run_on(figure, "{sheet.name} {options} -o kept") == refusal
+    for command in Command.all {
+      expect run_on(figure, "{command.name} {options}") == refusal
+      expect run_on(figure, "{command.name} {options} -o kept") == refusal
     }
 
     expect saved("kept") == "as it was"
@@ -323,7 +323,7 @@ test "a file's `lines` give the same output as the file" with scenarios {
   (figure, kind) = each((star, Kind.triangles), (forty_squares, Kind.squares))
   with_tool(() => {
     again = run_on(figure, "lines --shape {kind.name}").stdout
-    command = "{each(Sheet.all).name} --shape {kind.name}"
+    command = "{each(Command.all).name} --shape {kind.name}"
     expect run_on(again, command) == CommandResult { stdout: run_on(figure, command).stdout }
   })
 }
@@ -413,9 +413,9 @@ fn thickened(sheet: Str, pen: Int) -> Text {
   bold
 }
 
-test "the pen changes the widths of strokes, and nothing else" with scenarios {
+test "the pen changes the widths of lines, and nothing else" with scenarios {
   options = each("-n 7", "--shape squares -n 9 -s 2", "--figure star.txt")
-  command = "{each(Sheet.all).name} {options}"
+  command = "{each(Command.all).name} {options}"
   with_tool(() => {
     write_file("star.txt", star)
     plain = printed(command)
@@ -545,22 +545,22 @@ fn names_for(figure: Str) -> List<Text> {
 }
 
 test "no command loses the figure that it reads, whatever the file is called" with scenarios {
-  sheet = each(Sheet.all)
+  command = each(Command.all)
   with_tool(() => {
     names = names_for(roof)
     figure = each(names)
     lines = printed("lines --figure {figure}")
     for out in names {
-      run = run_command("{sheet.name} --figure {figure} -o {out}")
+      run = run_command("{command.name} --figure {figure} -o {out}")
       expect printed("lines --figure {figure}") == lines
-      if sheet is :lines {
+      if command is :lines {
         expect run == CommandResult {} and printed("lines --figure {out}") == lines
       } else {
         expect run == CommandResult { exit_code: 2, stderr: same_file }
       }
     }
 
-    expect saved("roof.txt") == if sheet is :lines { lines } else { roof }
+    expect saved("roof.txt") == if command is :lines { lines } else { roof }
   })
 }
 

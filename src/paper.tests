@@ -66,8 +66,8 @@ pub fn Picture.in_figure(self, places: [Place]) -> List<Place> {
 // Checks that the picture shows just these lines, by a pen that can be seen, and that leaves open
 // most of the narrowest gap that a figure may have.
 pub fn Picture.check_shows(self, lines: [Segment]) {
-  strokes = @parts(:line)
-  ends = @in_figure(strokes.flat_map(stroke => stroke.places))
+  painted = @parts(:line)
+  ends = @in_figure(painted.flat_map(paint => paint.places))
   pegs = lines.flat_map(line => [line.start, line.end])
   expect ends.size == pegs.size
   for at, (x, y) in ends {
@@ -75,9 +75,9 @@ pub fn Picture.check_shows(self, lines: [Segment]) {
   }
 
   gap = 18.0 * @scale()
-  for stroke in strokes {
-    expect 0.5 <= stroke.pen <= gap / 3.0
-    expect stroke.lightness <= 0.6
+  for paint in painted {
+    expect 0.5 <= paint.pen <= gap / 3.0
+    expect paint.lightness <= 0.6
   }
 }
 
@@ -202,12 +202,12 @@ fn Element.place(self, x: Str, y: Str) -> Place { @on_page(@number(x), @number(y
 
 // Returns nothing if the color is "none".
 fn Element.paint(self, form: Form, places: [Place], words: Str = "") -> List<Paint> {
-  is_stroke = form is :line | :outline
-  name = @value(if is_stroke { "stroke" } else { "fill" })
+  uses_pen = form is :line | :outline
+  name = @value(if uses_pen { "stroke" } else { "fill" })
   if name == "none" { return [] }
   color = colors.parse(name) else panic("{name} isn't a color")
   expect color.alpha() == 255
-  pen = if is_stroke { @number("stroke-width") * @scale } else { 0.0 }
+  pen = if uses_pen { @number("stroke-width") * @scale } else { 0.0 }
   [Paint { form, places, lightness: color.to_oklab().0, group: @group, scale: @scale, pen, words }]
 }
 

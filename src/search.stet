@@ -4,7 +4,7 @@
 import random
 import ./board { Board, Frame, Symmetry }
 import ./figure { Figure }
-import ./pen { Mark, Pen }
+import ./mark { Mark, MarkMaker }
 import ./puzzle { Puzzle }
 import ./shapes { Kind }
 
@@ -67,8 +67,11 @@ fn Request.attempt(self, start: Draft, number: Int) -> Outcome {
   var rng = random.stream(@seed, number), draft = start
   divisions = @frame.divisions()
   board = Board { frame: @frame, divisions: divisions[rng.below(divisions.size)] }
-  @adjust(edit draft, Pen(board, @kind, symmetries[rng.below(symmetries.size)]), edit rng)
-  if number >= symmetric_attempts { @adjust(edit draft, Pen(board, @kind, :free), edit rng) }
+  @adjust(edit draft, MarkMaker(board, @kind, symmetries[rng.below(symmetries.size)]), edit rng)
+  if number >= symmetric_attempts {
+    @adjust(edit draft, MarkMaker(board, @kind, :free), edit rng)
+  }
+
   @tidy(draft)
 }
 
@@ -89,7 +92,7 @@ fn Request.draft(self, take marks: List<Mark>) -> Draft? {
 }
 
 // Keeps a change that gets no closer too, since it can take two marks to complete a shape.
-fn Request.adjust(self, edit draft: Draft, pen: Pen, edit rng: random.Rng) {
+fn Request.adjust(self, edit draft: Draft, maker: MarkMaker, edit rng: random.Rng) {
   claim is_nearest(draft.puzzle, @total)
 
   var idle_steps = 0
@@ -99,7 +102,7 @@ fn Request.adjust(self, edit draft: Draft, pen: Pen, edit rng: random.Rng) {
     has_too_few = draft.puzzle.total() < @total
     is_move = rng.below(2) == 0
     if marks.size > 0 and (is_move or not has_too_few) { _ = marks.remove(rng.below(marks.size)) }
-    if is_move or has_too_few { marks.push(pen.mark(edit rng)) }
+    if is_move or has_too_few { marks.push(maker.mark(edit rng)) }
 
     next = @draft(marks) else continue
     if @miss(next) < @miss(draft) { idle_steps = 0 }

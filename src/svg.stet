@@ -2,6 +2,7 @@
 // survive being pasted into a page layout.
 import markup
 import xxh
+import ./decimals { rounded }
 import ./figure { Figure }
 import ./geometry { Segment }
 
@@ -37,16 +38,16 @@ pub fn text(x: Int, y: Int, font: Font, words: Str) -> Html {
 }
 
 // A figure's lines, which a sheet defines once and then shows any number of times.
-pub type Stencil { hash: u64, strokes: Html }
+pub type Stencil { hash: u64, elements: Html }
 
 // Sheets that are pasted into one page share their ids. So the id is a hash of what it stands for,
 // and sheets that have the same one also have the same lines.
 pub fn Stencil.of(figure: Figure) -> Stencil {
-  strokes = lines(figure.segments.map(line => stroke(line)))
-  Stencil { hash: xxh.xxh64(strokes.xml()), strokes }
+  elements = lines(figure.segments.map(line => line_element(line)))
+  Stencil { hash: xxh.xxh64(elements.xml()), elements }
 }
 
-fn stroke(line: Segment) -> Html {
+fn line_element(line: Segment) -> Html {
   """
     <line x1="{line.start.x}" y1="{line.start.y}" x2="{line.end.x}" y2="{line.end.y}"/>
     """
@@ -55,7 +56,7 @@ fn stroke(line: Segment) -> Html {
 pub fn Stencil.define(self) -> Html {
   """
     <defs><g id="figure-{@hash}" stroke-linecap="round">
-    {@strokes}</g></defs>
+    {@elements}</g></defs>
     """
 }
 
@@ -82,7 +83,3 @@ pub fn height_at(figure: Figure, width: Int) -> Int {
   (_, far) = geometry.bounds(figure.segments)
   (far.y * width).ceil_div(geometry.extent)
 }
-
-pub fn coordinates(point: (F64, F64)) -> Text { "{rounded(point.0, 2)},{rounded(point.1, 2)}" }
-
-fn rounded(number: F64, places: Int) -> Text { number.to_fixed(places).without_trailing_zeros() }

@@ -3,9 +3,9 @@ import ./figure { Figure }
 import ./geometry { Peg }
 
 fn marks(frame: Frame, symmetry: Symmetry) -> List<Mark> {
-  pen = Pen(Board { frame, divisions: each(frame.divisions()) }, each(Kind.all), symmetry)
+  maker = MarkMaker(Board { frame, divisions: each(frame.divisions()) }, each(Kind.all), symmetry)
   var rng = random.new(1)
-  List.filled_by(40, _ => pen.mark(edit rng))
+  List.filled_by(40, _ => maker.mark(edit rng))
 }
 
 test "no mark has a loose end" {

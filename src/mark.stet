@@ -1,14 +1,14 @@
-// Draws random marks on a board. Each one runs from rim to rim or is closed, so no line is left
-// dangling when another is rubbed out.
+// Makes the random marks that the search adds to a figure. Each one runs from rim to rim or is
+// closed, so no line is left dangling when another is rubbed out.
 import random
 import ./board { Board, Spot, Symmetry, View, outline }
 import ./geometry { Segment }
 import ./shapes { Kind }
 
-// What's added to a figure or rubbed out in one step: a stroke and its symmetric copies.
+// What's added to a figure or rubbed out in one step: a path and its symmetric copies.
 pub data Mark { pieces: List<Segment> }
 
-pub type Pen {
+pub type MarkMaker {
   board: Board,
   kind: Kind,
   views: List<View>,
@@ -17,9 +17,9 @@ pub type Pen {
   corners: List<Spot>,
 }
 
-pub fn Pen.new(board: Board, kind: Kind, symmetry: Symmetry) -> Pen {
+pub fn MarkMaker.new(board: Board, kind: Kind, symmetry: Symmetry) -> MarkMaker {
   spots = board.spots()
-  Pen {
+  MarkMaker {
     board,
     kind,
     views: board.frame.views(symmetry),
@@ -29,17 +29,17 @@ pub fn Pen.new(board: Board, kind: Kind, symmetry: Symmetry) -> Pen {
   }
 }
 
-pub fn Pen.mark(self, edit rng: random.Rng) -> Mark {
+pub fn MarkMaker.mark(self, edit rng: random.Rng) -> Mark {
   loop {
-    stroke = @stroke(edit rng)
-    if stroke[0] == stroke[1] or not stroke.all(spot => @board.has(spot)) { continue }
-    pieces = @views.flat_map(view => outline(stroke.map(spot => @board.peg(view, spot))))
+    path = @path(edit rng)
+    if path[0] == path[1] or not path.all(spot => @board.has(spot)) { continue }
+    pieces = @views.flat_map(view => outline(path.map(spot => @board.peg(view, spot))))
     return Mark { pieces: Set.of(pieces).keys() }
   }
 }
 
 // Returns two ends or a polygon's corners, which may coincide or be off the board.
-fn Pen.stroke(self, edit rng: random.Rng) -> List<Spot> {
+fn MarkMaker.path(self, edit rng: random.Rng) -> List<Spot> {
   roll = rng.below(10)
   match @kind {
     :triangles if roll < 4 => [pick(@corners, edit rng), pick(@rim, edit rng)]
@@ -52,13 +52,13 @@ fn Pen.stroke(self, edit rng: random.Rng) -> List<Spot> {
 }
 
 // One step along the grid, which on a square grid is sometimes a diagonal.
-fn Pen.direction(self, edit rng: random.Rng) -> Spot {
+fn MarkMaker.direction(self, edit rng: random.Rng) -> Spot {
   var step = Spot { i: 1, j: if @board.frame is :square and rng.below(4) == 0 { 1 } else { 0 } }
   for _ in 0..rng.below(12) { step = @board.turned(step) }
   step
 }
 
-fn Pen.grid_line(self, edit rng: random.Rng) -> List<Spot> {
+fn MarkMaker.grid_line(self, edit rng: random.Rng) -> List<Spot> {
   step = @direction(edit rng)
   var first = pick(@spots, edit rng), last = first
   while @board.has(first.moved(step, -1)) { first = first.moved(step, -1) }
@@ -67,7 +67,7 @@ fn Pen.grid_line(self, edit rng: random.Rng) -> List<Spot> {
 }
 
 // A square on a square grid, and otherwise a triangle that points up or down.
-fn Pen.polygon(self, edit rng: random.Rng) -> List<Spot> {
+fn MarkMaker.polygon(self, edit rng: random.Rng) -> List<Spot> {
   side = rng.between(1, @board.divisions) * if rng.below(2) == 0 { 1 } else { -1 }
   var step = @direction(edit rng), corners: List<Spot> = [pick(@spots, edit rng)]
   for at in 1..if @board.frame is :square { 4 } else { 3 } {
