@@ -2,6 +2,7 @@
 import markup
 import ./decimals
 import ./figure { Figure }
+import ./gaps { keeps_gaps }
 import ./layout { Cell, Heading, thumbnail_width }
 import ./puzzle { Puzzle }
 import ./room
@@ -57,7 +58,7 @@ pub fn draw(puzzle: Puzzle, source: Source, pen: PenWidth = svg.default_pen) -> 
 // large figure's lines keep a gap open, so does an outline, which is 4 wider.
 pub fn widest_pen(puzzle: Puzzle, wanted: PenWidth) -> Int {
   claim result <= wanted
-  claim if result >= 0 { room.keeps_gaps(puzzle.figure.segments, result + 1 + 4) }
+  claim if result >= 0 { keeps_gaps(puzzle.figure.segments, result + 1 + 4) }
 
   min(
     room.widest_line(puzzle.figure, wanted + figure_extra) - figure_extra,

@@ -1,6 +1,7 @@
 // Decides whether a reader can trust their eyes. A figure that passes looks like what it is.
 import ./fault { Fault }
 import ./figure { Figure }
+import ./gaps { cross_clearly, is_clear, keeps_gaps, keeps_gaps_along }
 import ./geometry { Point, Segment, extent, is_on, runs_along, stays_on }
 import ./ruler {
   are_nearly_parallel, all_fit_strip, comes_within, direction, enlarged, is_wide, is_wide_every_way,
@@ -25,22 +26,14 @@ const max_run = 6
 
 // Whether all lines either meet exactly, at an angle that shows, or plainly miss.
 pub spec fn has_no_near_miss(lines: [Segment]) -> Bool {
-  every j in 0..lines.size {
-    ends_plainly(lines, lines[j]) and every i in 0..j { cross_plainly(lines, lines[j], lines[i]) }
+  keeps_gaps(lines, 18) and every at in 0..lines.size { crosses_steeply(lines, at, at) }
+}
+
+// Whether the line at `at` makes an angle that shows with any of the first `count` that it crosses.
+spec fn crosses_steeply(lines: [Segment], at: Int, count: Int) -> Bool {
+  every other in 0..count {
+    lines[at].crossing(lines[other]) is none or not are_nearly_parallel(lines[at], lines[other], 6)
   }
-}
-
-spec fn ends_plainly(lines: [Segment], line: Segment) -> Bool {
-  none_almost_meets(lines, line.start.point()) and none_almost_meets(lines, line.end.point())
-}
-
-spec fn cross_plainly(lines: [Segment], a: Segment, b: Segment) -> Bool {
-  corner = a.crossing(b) else return true
-  none_almost_meets(lines, corner) and not are_nearly_parallel(a, b, 6)
-}
-
-spec fn none_almost_meets(lines: [Segment], point: Point) -> Bool {
-  every line in lines { line.has(point) or not comes_within(line, 18, point) }
 }
 
 fn almost_touches(line: Segment, point: Point) -> Bool {
@@ -56,7 +49,7 @@ fn is_shallow(a: Segment, b: Segment) -> Bool {
 
 // Returns none if every line either passes through the point or keeps well away from it.
 fn line_that_misses(lines: [Segment], point: Point) -> Segment? {
-  claim (result is none) == none_almost_meets(lines, point)
+  claim (result is none) == is_clear(lines, point, 18)
   claim if result is some(line) { lines.has(line) and almost_touches(line, point) }
 
   lines.first_where(line => almost_touches(line, point))
@@ -69,16 +62,16 @@ pub fn near_miss(figure: Figure) -> Fault? {
 
   lines = figure.segments
   for at, a in lines {
-    invariant every j in 0..at {
-      ends_plainly(lines, lines[j]) and every i in 0..j { cross_plainly(lines, lines[j], lines[i]) }
-    }
+    invariant every done in 0..at { keeps_gaps_along(lines, done, 18) }
+    invariant every done in 0..at { crosses_steeply(lines, done, done) }
 
     (start, end) = (a.start.point(), a.end.point())
     if line_that_misses(lines, start) is some(missed) { return :near_end(a, start, missed) }
     if line_that_misses(lines, end) is some(missed) { return :near_end(a, end, missed) }
 
     for before in 0..at {
-      invariant every i in 0..before { cross_plainly(lines, a, lines[i]) }
+      invariant every done in 0..before { cross_clearly(lines, a, lines[done], 18) }
+      invariant crosses_steeply(lines, at, before)
 
       b = lines[before]
       corner = a.crossing(b) else continue

@@ -3,6 +3,7 @@ import io
 import system
 import ./board { Frame }
 import ./drawing { Drawing }
+import ./gaps { keeps_gaps, keeps_narrower_gaps }
 import ./intake
 import ./key
 import ./puzzle { Puzzle }
@@ -117,7 +118,13 @@ fn read_figure(path: Path, kind: Kind) -> (Puzzle, Drawing) {
 
 // Returns `wanted` if the output stays legible with it, and otherwise the widest pen that would do.
 fn Command.widest_pen(self, puzzle: Puzzle, wanted: PenWidth) -> Int {
-  if wanted == svg.default_pen { return wanted }  // A figure with no room for this was rejected.
+  claim if self is :puzzle and result >= wanted { keeps_gaps(puzzle.figure.segments, wanted + 4) }
+  claim if self is :key and result >= wanted { keeps_gaps(puzzle.figure.segments, wanted + 5) }
+
+  // A figure with no room for the default was rejected.
+  proof keeps_narrower_gaps(puzzle.figure.segments, svg.default_pen + 4, 18)
+  proof keeps_narrower_gaps(puzzle.figure.segments, svg.default_pen + 5, 18)
+  if wanted == svg.default_pen { return wanted }
 
   match self {
     :puzzle => room.widest_line(puzzle.figure, wanted)
@@ -217,14 +224,9 @@ fn main() -> u8 {
   claim before key.draw(drawn, _, _) { was_made(drawn) }
   claim before key.summary(counted, _) { was_made(counted) }
 
-  // No pen closes a gap. With the default, that follows from what every Puzzle claims.
-  claim before question.draw(drawn, _, pen) {
-    pen == 4 or room.keeps_gaps(drawn.figure.segments, pen + 4)
-  }
-
-  claim before key.draw(drawn, _, pen) {
-    pen == 4 or room.keeps_gaps(drawn.figure.segments, pen + 5)
-  }
+  // No pen closes a gap.
+  claim before question.draw(drawn, _, pen) { keeps_gaps(drawn.figure.segments, pen + 4) }
+  claim before key.draw(drawn, _, pen) { keeps_gaps(drawn.figure.segments, pen + 5) }
 
   options = cli.read<Options>("how-many") catch e { return cli.report(e) }
   carry_out(options) catch failure {

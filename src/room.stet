@@ -1,9 +1,10 @@
 // Measures how much room a figure leaves for ink. Legibility is judged between the lines' middles,
 // so a wide pen could still close a gap or fill in a shape.
 import ./figure { Figure }
+import ./gaps { cross_clearly, is_clear, is_within_more, keeps_gaps, keeps_gaps_along }
 import ./geometry { Coordinate, Point, Segment }
 import ./puzzle { Puzzle }
-import ./ruler { Share, comes_within, is_near }
+import ./ruler { comes_within }
 import ./shapes
 
 // The white that has to show between lines. It's as wide as the thinnest line that's ever drawn.
@@ -11,26 +12,6 @@ const min_white = 4
 
 // The shading that has to show inside a shape's outline.
 const min_shading = 4
-
-// Whether each line either passes through each end and crossing, or stays `gap` away from it.
-pub spec fn keeps_gaps(lines: [Segment], gap: Int) -> Bool {
-  every at in 0..lines.size { keeps_gaps_along(lines, at, gap) }
-}
-
-spec fn keeps_gaps_along(lines: [Segment], at: Int, gap: Int) -> Bool {
-  is_clear(lines, lines[at].start.point(), gap)
-    and is_clear(lines, lines[at].end.point(), gap)
-    and every before in 0..at { cross_clearly(lines, lines[at], lines[before], gap) }
-}
-
-spec fn cross_clearly(lines: [Segment], a: Segment, b: Segment, gap: Int) -> Bool {
-  corner = a.crossing(b) else return true
-  is_clear(lines, corner, gap)
-}
-
-spec fn is_clear(lines: [Segment], point: Point, gap: Int) -> Bool {
-  every line in lines { line.has(point) or not comes_within(line, gap, point) }
-}
 
 // Returns `wanted` if lines that wide keep the figure legible, and otherwise the widest that do.
 pub fn widest_line(figure: Figure, wanted: Coordinate) -> Int {
@@ -105,15 +86,6 @@ fn gap_around(lines: [Segment], point: Point, limit: Coordinate) -> Coordinate {
   }
 
   gap
-}
-
-proof fn is_within_more(line: Segment, point: Point, less: Int, more: Int) {
-  require 0 <= less <= more
-  claim if comes_within(line, less, point) { comes_within(line, more, point) }
-
-  prove every share: Share {
-    if share.is_proper() and is_near(line, share, less, point) { is_near(line, share, more, point) }
-  }
 }
 
 // The diameter of the largest circle in a shape, rounded down. Lines that wide would fill it in.
