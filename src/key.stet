@@ -2,28 +2,23 @@
 import markup
 import ./decimals
 import ./figure { Figure }
-import ./gaps { keeps_gaps }
 import ./layout { Cell, Heading, thumbnail_width }
+import ./pen { PenWidth, default_pen, figure_extra, outline_extra }
 import ./puzzle { Puzzle }
-import ./room
 import ./shapes { Kind }
 import ./sizes
 import ./source { Source }
-import ./svg { Font, PenWidth, Stencil }
+import ./svg { Font, Stencil }
 
 const margin = 40
 const figure_width = 312
 const title_left = margin + figure_width + 40
 const title_height = 160  // With the lines above and below it.
 
-// How much wider than the pen these are.
-const figure_extra = 1
-const outline_extra = 5
-
 const shade = "#ffb627"
 const edge = "#b93a06"
 
-pub fn draw(puzzle: Puzzle, source: Source, pen: PenWidth = svg.default_pen) -> Text {
+pub fn draw(puzzle: Puzzle, source: Source, pen: PenWidth = default_pen) -> Text {
   figure = puzzle.figure
   stencil = Stencil.of(figure)
   title = puzzle.kind.counted(puzzle.total())
@@ -52,18 +47,6 @@ pub fn draw(puzzle: Puzzle, source: Source, pen: PenWidth = svg.default_pen) -> 
     {svg.lines(headings + thumbnails)}</g>
     """
   svg.document(title, layout.width + 2 * margin, top + page.height + margin / 2, banner + [answers])
-}
-
-// Returns `wanted` if the key has room for it, and otherwise the widest pen that fits. Where the
-// large figure's lines keep a gap open, so does an outline, which is 4 wider.
-pub fn widest_pen(puzzle: Puzzle, wanted: PenWidth) -> Int {
-  claim result <= wanted
-  claim if result >= 0 { keeps_gaps(puzzle.figure.segments, result + 1 + 4) }
-
-  min(
-    room.widest_line(puzzle.figure, wanted + figure_extra) - figure_extra,
-    room.widest_outline(puzzle, wanted + outline_extra) - outline_extra,
-  )
 }
 
 // The key's total and headings, for a newsletter's text.

@@ -1,6 +1,7 @@
 import ./geometry { Segment }
 import ./model
 import ./paper { Paper, Picture, Place }
+import ./pen { widest_on_key }
 import ./reader
 import ./search { Request }
 import ./sketch { drawing_of, each_odd_figure, flag, line, polygon, square_at }
@@ -276,7 +277,7 @@ test "with the widest pen that's taken, no outline touches a line that it misses
   gap = each(18..=30)
   figure = Figure.of(square_at(0, 0, 360) + [line(360 + gap, 0, 360 + gap, 720)])
   puzzle = Puzzle.of(figure, :squares)
-  thumbnail = Paper.of(draw(puzzle, :seeded(1), widest_pen(puzzle, 24))).pictures()[1]
+  thumbnail = Paper.of(draw(puzzle, :seeded(1), widest_on_key(puzzle, 24))).pictures()[1]
   ink = (thumbnail.parts(:outline)[0].pen + thumbnail.parts(:line)[0].pen) / 2.0
   expect ink < F64(gap) * thumbnail.scale()
 }
@@ -289,9 +290,9 @@ fn check_boldest_key(puzzle: Puzzle) {
   for shape in model.triangles(lines) { most = min(most, model.circle_in(shape) - 1.0 - 4.0) }
   for shape in counted { most = min(most, model.circle_in(shape) - 5.0 - 4.0) }
 
-  pen = widest_pen(puzzle, 24)
+  pen = widest_on_key(puzzle, 24)
   expect F64(pen) == (most + 1e-9).floor()
-  expect widest_pen(puzzle, pen) == pen and pen >= svg.default_pen
+  expect widest_on_key(puzzle, pen) == pen and pen >= default_pen
   for thumbnail in Paper.of(draw(puzzle, :seeded(1), pen)).pictures()[1..] {
     expect thumbnail.shows_shading()
   }

@@ -6,14 +6,13 @@ import ./drawing { Drawing }
 import ./gaps { keeps_gaps, keeps_narrower_gaps }
 import ./intake
 import ./key
+import ./pen { PenWidth, default_pen, widest_line, widest_on_key }
 import ./puzzle { Puzzle }
 import ./question
-import ./room
 import ./search { Request, Total }
 import ./shapes { Kind }
 import ./source { Source }
 import ./strokes
-import ./svg { PenWidth }
 
 // Makes a shape-counting puzzle, as SVG. The same options always give the same figure.
 data Options {
@@ -23,7 +22,7 @@ data Options {
   frame: Frame?,  // the figure's outline, which by default is the shape that's counted
   total: Total?,  // how many shapes to aim for (24 by default), or to expect of --figure
   seed: Int?,  // which figure to make (1 by default)
-  pen: PenWidth = svg.default_pen,  // the lines' width, from 4 to 24, where a frame is 720 wide
+  pen: PenWidth = default_pen,  // the lines' width, from 4 to 24, where a frame is 720 wide
   out: cli.File?,  // where to save the sheet, which is otherwise printed
 }
   where figure is none or (seed is none and frame is none),
@@ -122,13 +121,13 @@ fn Command.widest_pen(self, puzzle: Puzzle, wanted: PenWidth) -> Int {
   claim if self is :key and result >= wanted { keeps_gaps(puzzle.figure.segments, wanted + 5) }
 
   // A figure with no room for the default was rejected.
-  proof keeps_narrower_gaps(puzzle.figure.segments, svg.default_pen + 4, 18)
-  proof keeps_narrower_gaps(puzzle.figure.segments, svg.default_pen + 5, 18)
-  if wanted == svg.default_pen { return wanted }
+  proof keeps_narrower_gaps(puzzle.figure.segments, default_pen + 4, 18)
+  proof keeps_narrower_gaps(puzzle.figure.segments, default_pen + 5, 18)
+  if wanted == default_pen { return wanted }
 
   match self {
-    :puzzle => room.widest_line(puzzle.figure, wanted)
-    :key => key.widest_pen(puzzle, wanted)
+    :puzzle => widest_line(puzzle.figure, wanted)
+    :key => widest_on_key(puzzle, wanted)
     :count | :lines => wanted
   }
 }

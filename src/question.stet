@@ -1,14 +1,15 @@
 // The sheet that readers are given. It doesn't give the answer away, even in its source.
 import markup
+import ./pen { PenWidth, default_pen }
 import ./puzzle { Puzzle }
 import ./source { Source }
-import ./svg { Font, PenWidth, Stencil }
+import ./svg { Font, Stencil }
 
 const width = 800
 const margin = 40
 const figure_top = 140
 
-pub fn draw(puzzle: Puzzle, source: Source, pen: PenWidth = svg.default_pen) -> Text {
+pub fn draw(puzzle: Puzzle, source: Source, pen: PenWidth = default_pen) -> Text {
   title = "How many {puzzle.kind.name}?"
   rule = "Count them at every size and tilt, including those made of smaller regions."
   figure_width = width - 2 * margin

@@ -9,10 +9,6 @@ import ./geometry { Segment }
 pub const ink = "#1f2933"
 pub const faint_ink = "#66727f"
 
-// The width of a figure's lines, in the figure's own units.
-pub type PenWidth = Int where 4 <= it <= 24, "has to be from 4 to 24"
-pub const default_pen: PenWidth = 4
-
 pub fn document(title: Str, width: Int, height: Int, body: [Html]) -> Text {
   page: Html = """
     <svg xmlns="http://www.w3.org/2000/svg" xmlns:xlink="http://www.w3.org/1999/xlink" width="{width}" height="{height}" viewBox="0 0 {width} {height}" font-family="Helvetica, Arial, sans-serif">

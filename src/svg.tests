@@ -1,5 +1,6 @@
 import ./key
 import ./paper { Paper }
+import ./pen { PenWidth }
 import ./question
 import ./shapes { Kind }
 import ./sketch { drawing_of, line, square_at }

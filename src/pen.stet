@@ -1,5 +1,5 @@
-// Measures how much room a figure leaves for ink. Legibility is judged between the lines' middles,
-// so a wide pen could still close a gap or fill in a shape.
+// The pen that --pen chooses, and how wide a one a figure has room for. Legibility is judged
+// between the lines' middles, so a wide pen could still close a gap or fill in a shape.
 import ./figure { Figure }
 import ./gaps { cross_clearly, is_clear, is_within_more, keeps_gaps, keeps_gaps_along }
 import ./geometry { Coordinate, Point, Segment }
@@ -7,11 +7,31 @@ import ./puzzle { Puzzle }
 import ./ruler { comes_within }
 import ./shapes
 
+// The width of a figure's lines, in the figure's own units.
+pub type PenWidth = Int where 4 <= it <= 24, "has to be from 4 to 24"
+pub const default_pen: PenWidth = 4
+
+// How much wider than the pen the key draws its large figure, and a shaded shape's outline.
+pub const figure_extra = 1
+pub const outline_extra = 5
+
 // The white that has to show between lines. It's as wide as the thinnest line that's ever drawn.
 const min_white = 4
 
 // The shading that has to show inside a shape's outline.
 const min_shading = 4
+
+// Returns `wanted` if the key has room for it, and otherwise the widest pen that fits. Where the
+// large figure's lines keep a gap open, so does an outline, which is 4 wider.
+pub fn widest_on_key(puzzle: Puzzle, wanted: PenWidth) -> Int {
+  claim result <= wanted
+  claim if result >= 0 { keeps_gaps(puzzle.figure.segments, result + 1 + 4) }
+
+  min(
+    widest_line(puzzle.figure, wanted + figure_extra) - figure_extra,
+    widest_outline(puzzle, wanted + outline_extra) - outline_extra,
+  )
+}
 
 // Returns `wanted` if lines that wide keep the figure legible, and otherwise the widest that do.
 pub fn widest_line(figure: Figure, wanted: Coordinate) -> Int {
@@ -30,7 +50,7 @@ pub fn widest_line(figure: Figure, wanted: Coordinate) -> Int {
 
 // Returns `wanted` if an outline that wide leaves shading in each counted shape, and otherwise the
 // widest that does.
-pub fn widest_outline(puzzle: Puzzle, wanted: Int) -> Int {
+fn widest_outline(puzzle: Puzzle, wanted: Int) -> Int {
   var widest = wanted
   for shape in puzzle.answers {
     widest = min(widest, inner_diameter(shape.corners(puzzle.figure)) - min_shading)
