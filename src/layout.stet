@@ -82,7 +82,7 @@ pub fn arrange(puzzle: Puzzle, source: Source, thumbnail_height: Size) -> Layout
 
 // A tilted square's area can have 18 digits, and a column has room for 9.
 fn heading_columns(measure: Measure) -> Int {
-  if measure is :area(_, _) and measure.label().size > "Area 123456/789".size { 2 } else { 1 }
+  if measure is :area(_) and measure.label().size > "Area 123456/789".size { 2 } else { 1 }
 }
 
 fn rows(shapes: [Shape], x: Int, y: Int, row_step: Int) -> List<Cell> {

@@ -1,6 +1,6 @@
 // Sorts a puzzle's shapes into groups of one size.
-import big { Integer }
 import ./figure { Figure }
+import ./fraction { Fraction }
 import ./geometry { Point, extent }
 import ./puzzle { Puzzle }
 import ./regions { Web }
@@ -9,15 +9,15 @@ import ./source { Source }
 
 // A triangle is sized by its regions, since few have just the same area. A square is sized by its
 // area in lowest terms, as a share of a seeded figure's frame or in the units of a file.
-pub type Measure = regions(Int) | share(top: Int, bottom: Int) | area(top: Int, bottom: Int)
+pub type Measure = regions(Int) | share(Fraction) | area(Fraction)
 
 pub fn Measure.label(self) -> Text {
   match self {
     :regions(count) => count.with_noun("region")
-    :share(1, 1) => "The whole frame"
-    :share(top, bottom) => "{top}/{bottom} of the frame"
-    :area(top, 1) => "Area {top}"
-    :area(top, bottom) => "Area {top}/{bottom}"
+    :share(Fraction { top: 1, bottom: 1 }) => "The whole frame"
+    :share(Fraction { top, bottom }) => "{top}/{bottom} of the frame"
+    :area(Fraction { top, bottom: 1 }) => "Area {top}"
+    :area(Fraction { top, bottom }) => "Area {top}/{bottom}"
   }
 }
 
@@ -36,7 +36,7 @@ pub fn groups(puzzle: Puzzle, source: Source) -> List<Group> {
     ordered.map(shape => Measured { shape, measure: measure(puzzle.figure, web, source, shape) })
   spec unsorted = entries
   prove unsorted.map(entry => entry.shape) == ordered
-  entries.sort_with((a, b) => a.measure.is_below(b.measure))
+  entries.sort_with((a, b) => a.measure.amount().compare(b.measure.amount()) < 0)
   gather(entries)
 }
 
@@ -75,44 +75,18 @@ fn measure(figure: Figure, web: Web, source: Source, shape: Shape) -> Measure {
       side = figure.segments[a]
       width = side.offset(figure.segments[b].start.point())
       unit = if source is :drawn(drawing) { drawing.zoom.factor } else { extent }
-      (top, bottom) = lowest_terms(width * width, side.length_squared() * unit * unit)
-      if source is :drawn(_) { :area(top, bottom) } else { :share(top, bottom) }
+      area = Fraction.in_lowest_terms(width * width, side.length_squared() * unit * unit)
+      if source is :drawn(_) { :area(area) } else { :share(area) }
     }
   }
 }
 
-fn lowest_terms(top: Int, bottom: Int) -> (Int, Int) {
-  common = top.gcd(bottom)
-  (top / common, bottom / common)
-}
-
-fn Measure.fraction(self) -> (Int, Int) {
+fn Measure.amount(self) -> Fraction {
   match self {
-    :regions(count) => (count, 1)
-    :share(top, bottom) | :area(top, bottom) => (top, bottom)
+    :regions(count) => Fraction { top: count, bottom: 1 }
+    :share(area) | :area(area) => area
   }
 }
-
-fn Measure.is_below(self, other: Measure) -> Bool {
-  (mine, theirs) = (@fraction(), other.fraction())
-  i128(mine.0) * theirs.1 < i128(theirs.0) * mine.1
-}
-
-// It needn't be in lowest terms.
-data Fraction { top: i128, bottom: i128 } where bottom > 0
-
-// Returns a number with the sign of their difference. Integers of any size are slow, so they're
-// only used where a product is too large for an i128.
-fn Fraction.compare(self, other: Fraction) -> Int {
-  if @top.checked_mul(other.bottom) is some(mine)
-      and other.top.checked_mul(@bottom) is some(theirs) {
-    return if mine < theirs { -1 } else if mine > theirs { 1 } else { 0 }
-  }
-
-  product(@top, other.bottom).compare(product(other.top, @bottom))
-}
-
-fn product(a: i128, b: i128) -> Integer { Integer.from_i128(a).mul(Integer.from_i128(b)) }
 
 // What decides where a thumbnail goes within its group. It's exact, since any rounding would part
 // some shapes that tie, and tie some that don't.
