@@ -1,8 +1,9 @@
 // Why a figure is rejected, and where.
 import ./figure { Figure }
 import ./geometry { Point, Segment }
+import ./legibility { is_near_square_in }
 import ./ruler { are_nearly_parallel, comes_within, is_wide }
-import ./shapes { Kind, Shape, is_near_square_in }
+import ./shapes { Kind, Shape }
 
 // Sides and corners go in order around a shape, and each corner is where a side meets the next.
 pub type Fault =

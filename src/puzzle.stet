@@ -1,9 +1,9 @@
 // A figure with its answer. Only `Puzzle.of` can make one, so whatever gets drawn has passed it.
 import ./fault { Fault }
 import ./figure { Figure }
-import ./legibility { has_no_near_miss, is_visible, near_miss }
+import ./legibility { has_no_near_miss, is_visible, near_miss, near_square, shows_near_square }
 import ./ruler { is_wide }
-import ./shapes { Kind, Shape, near_square, shows_near_square }
+import ./shapes { Kind, Shape }
 
 pub type Puzzle {
   pub readonly figure: Figure,

@@ -1,15 +1,13 @@
 // Finds the shapes in a figure. A shape is known by the segments that its sides lie on, so it makes
 // no difference how many smaller regions it's cut into.
 import ./figure { Figure, are_linked }
-import ./geometry { Point, Segment, extent, is_on, runs_along, stays_on }
-import ./ruler {
-  are_nearly_equal, direction, enlarged, form_near_square, form_square, form_triangle, place,
-}
+import ./geometry { Point, Segment, is_on, runs_along, stays_on }
+import ./ruler { direction, enlarged, form_square, form_triangle, is_rectangle, place }
 import ./vector {
   Vector, both_parallel, has_length, not_both_ways, parallel, perpendicular, splits_lengths,
 }
 
-part proofs/shapes, proofs/squares, proofs/counting, proofs/near_squares
+part proofs/shapes, proofs/squares, proofs/counting
 
 pub table Kind | singular: Str {
   triangles    | "triangle"
@@ -97,7 +95,7 @@ pub fn Shape.corners(self, figure: Figure) -> List<Point> {
   corners
 }
 
-fn corners_of(sides: [Segment]) -> List<Point> {
+pub fn corners_of(sides: [Segment]) -> List<Point> {
   claim result.size == sides.size
   claim every at in 0..sides.size {
     sides[at].crossing(sides[(at + 1) % sides.size]) == result[at]
@@ -108,7 +106,7 @@ fn corners_of(sides: [Segment]) -> List<Point> {
   })
 }
 
-fn meet(a: Segment, b: Segment) -> Bool { a.crossing(b) is not none }
+pub fn meet(a: Segment, b: Segment) -> Bool { a.crossing(b) is not none }
 
 // Three segments make a triangle if each crosses the others, unless they all pass through one
 // point.
@@ -160,7 +158,7 @@ spec fn has_triangles_before(found: [Shape], lines: [Segment], i: Int, j: Int, k
 }
 
 // Whether `rung` crosses both rails at a right angle.
-fn is_rung(rail: Segment, other_rail: Segment, rung: Segment) -> Bool {
+pub fn is_rung(rail: Segment, other_rail: Segment, rung: Segment) -> Bool {
   rail.dot(rung) == 0 and meet(rail, rung) and meet(other_rail, rung)
 }
 
@@ -241,127 +239,4 @@ spec fn has_squares_before(
             0
           }
   }
-}
-
-// Whether a and b are opposite sides of a near square, and c and d are the other two.
-spec fn make_near_square(a: Segment, b: Segment, c: Segment, d: Segment) -> Bool {
-  opaque
-  a.is_parallel_to(b)
-    and is_rung(a, b, c)
-    and is_rung(a, b, d)
-    and are_almost_equally_apart(a, b, c, d)
-}
-
-// Whether a reader can point to the corners of a near square, and follow the ink all around it.
-pub spec fn shows_near_square(lines: [Segment]) -> Bool {
-  opaque
-  any p: Point {
-    any q: Point {
-      any r: Point {
-        any s: Point { trace_near_square(lines, p, q, r, s) }
-      }
-    }
-  }
-}
-
-spec fn trace_near_square(lines: [Segment], p: Point, q: Point, r: Point, s: Point) -> Bool {
-  form_near_square(p, q, r, s)
-    and are_linked(lines, p, q)
-    and are_linked(lines, q, r)
-    and are_linked(lines, r, s)
-    and are_linked(lines, s, p)
-}
-
-// Whether the corners form a near square, and each is where one of these sides meets the next.
-pub spec fn is_near_square_in(lines: [Segment], sides: [Segment], corners: [Point]) -> Bool {
-  sides is [a, c, b, d]
-    and corners is [p, q, r, s]
-    and form_near_square(p, q, r, s)
-    and meet_at(a, b, c, d, p, q, r, s)
-    and every side in sides { lines.has(side) }
-}
-
-// Returns the sides and corners of some oblong, of any size or tilt, that could pass for a square.
-pub fn near_square(figure: Figure) -> (List<Segment>, List<Point>)? {
-  claim (result is not none) == shows_near_square(figure.segments)
-  claim if result is some((sides, corners)) { is_near_square_in(figure.segments, sides, corners) }
-
-  lines = figure.segments
-  proof first_sides_decide(lines)
-  for at, rail in lines {
-    (other_rail, c, d) = rest_of_near_square(rail, lines[at + 1..]) else continue
-    sides: List<Segment> = [rail, c, other_rail, d]
-    corners = corners_of(sides)
-    proof crossings_form_near_square(rail, other_rail, c, d, corners)
-    return (sides, corners)
-  }
-
-  none
-}
-
-// Returns three of the others that make a near square with `rail`. The opposite side comes first.
-fn rest_of_near_square(rail: Segment, others: [Segment]) -> (Segment, Segment, Segment)? {
-  claim (result is not none) == is_side_of_near_square(rail, others)
-  claim if result is some((b, c, d)) {
-    make_near_square(rail, b, c, d) and others.has(b) and others.has(c) and others.has(d)
-  }
-
-  rungs = others.filter(line => rail.dot(line) == 0 and meet(rail, line))
-  for at, other_rail in others {
-    invariant every b in others[..at] { not are_opposite_sides(rail, b, others) }
-
-    if not rail.is_parallel_to(other_rail) { continue }
-    common = rungs.filter(rung => meet(other_rail, rung))
-    proof only_rungs_matter(rail, other_rail, others, common)
-    if near_square_rungs(rail, other_rail, common) is some((c, d)) { return (other_rail, c, d) }
-  }
-
-  none
-}
-
-fn near_square_rungs(rail: Segment, other_rail: Segment, rungs: [Segment]) -> (Segment, Segment)? {
-  proved require rail.is_parallel_to(other_rail)
-  proved require every rung in rungs { is_rung(rail, other_rail, rung) }
-  claim (result is not none) == are_opposite_sides(rail, other_rail, rungs)
-  claim if result is some((c, d)) {
-    make_near_square(rail, other_rail, c, d) and rungs.has(c) and rungs.has(d)
-  }
-
-  proof each_pair_once_is_enough(rail, other_rail, rungs)
-  for c in 0..rungs.size {
-    invariant every i in 0..c {
-      every j in i + 1..rungs.size { not make_near_square(rail, other_rail, rungs[i], rungs[j]) }
-    }
-
-    for d in c + 1..rungs.size {
-      invariant every j in c + 1..d { not make_near_square(rail, other_rail, rungs[c], rungs[j]) }
-
-      prove make_near_square(rail, other_rail, rungs[c], rungs[d])
-        == are_almost_equally_apart(rail, other_rail, rungs[c], rungs[d])
-      if are_almost_equally_apart(rail, other_rail, rungs[c], rungs[d]) {
-        return (rungs[c], rungs[d])
-      }
-    }
-  }
-
-  none
-}
-
-// Whether the parallel segments a and b are almost as far apart as c and d, but not exactly.
-fn are_almost_equally_apart(a: Segment, b: Segment, c: Segment, d: Segment) -> Bool {
-  claim never panics
-
-  (width, height) = (a.offset(b.start.point()), c.offset(d.start.point()))
-  differ_slightly(width * width, a.length_squared(), height * height, c.length_squared())
-}
-
-type LengthSquared = Int where 0 <= it <= 2 * extent * extent
-
-// m / m_scale and n / n_scale are the squares of two lengths, so nine tenths becomes 81 hundredths.
-fn differ_slightly(m: Int, m_scale: LengthSquared, n: Int, n_scale: LengthSquared) -> Bool {
-  claim never panics
-  claim result == are_nearly_equal_ratios(m, m_scale, n, n_scale)
-
-  (left, right) = (i128(m) * n_scale, i128(n) * m_scale)
-  left != right and 100 * min(left, right) >= 81 * max(left, right)
 }

@@ -91,7 +91,7 @@ spec fn links(lines: [Segment], at: Int, p: Point, q: Point) -> Bool {
   0 <= at < lines.size and lines[at].has(p) and lines[at].has(q)
 }
 
-spec fn side_between(lines: [Segment], p: Point, q: Point) -> Int {
+pub spec fn side_between(lines: [Segment], p: Point, q: Point) -> Int {
   opaque
 
   claim if are_linked(lines, p, q) {

@@ -1,6 +1,6 @@
 // Shows that looking from each segment at just the later ones finds a near square exactly when a
 // reader can trace one.
-part of shapes
+part of legibility
 
 spec fn is_side_of_near_square(rail: Segment, others: [Segment]) -> Bool {
   any other_rail in others { are_opposite_sides(rail, other_rail, others) }
@@ -57,7 +57,7 @@ proof fn no_near_square_is_missed(lines: [Segment], p: Point, q: Point, r: Point
   spec b = side_between(lines, q, r)
   spec c = side_between(lines, p, q)
   spec d = side_between(lines, r, s)
-  square_test_is_right(lines[a], lines[b], lines[c], lines[d], p, q, r, s)
+  near_square_test_is_right(lines[a], lines[b], lines[c], lines[d], p, q, r, s)
   near_square_turns(lines[a], lines[b], lines[c], lines[d])
   near_square_turns(lines[c], lines[d], lines[b], lines[a])
   near_square_turns(lines[b], lines[a], lines[d], lines[c])
@@ -89,7 +89,7 @@ proof fn no_near_square_is_invented(
       and b.crossing(c) is some(q)
       and b.crossing(d) is some(r)
       and a.crossing(d) is some(s) {
-    square_test_is_right(a, b, c, d, p, q, r, s)
+    near_square_test_is_right(a, b, c, d, p, q, r, s)
     prove trace_near_square(lines, p, q, r, s)
   }
 }
@@ -128,7 +128,7 @@ proof fn crossings_form_near_square(a: Segment, b: Segment, c: Segment, d: Segme
   claim meet_at(a, b, c, d, at[0], at[1], at[2], at[3])
   claim form_near_square(at[0], at[1], at[2], at[3])
 
-  square_test_is_right(a, b, c, d, at[0], at[1], at[2], at[3])
+  near_square_test_is_right(a, b, c, d, at[0], at[1], at[2], at[3])
 }
 
 // A near square passes the test from its next side too, and going the other way round.
@@ -142,10 +142,86 @@ proof fn near_square_turns(a: Segment, b: Segment, c: Segment, d: Segment) {
       and b.crossing(c) is some(q)
       and b.crossing(d) is some(r)
       and a.crossing(d) is some(s) {
-    square_test_is_right(a, b, c, d, p, q, r, s)
+    near_square_test_is_right(a, b, c, d, p, q, r, s)
     ruler.near_square_is_symmetric(p, q, r, s)
-    square_test_is_right(c, d, b, a, q, r, s, p)
-    square_test_is_right(a, b, d, c, s, r, q, p)
+    near_square_test_is_right(c, d, b, a, q, r, s, p)
+    near_square_test_is_right(a, b, d, c, s, r, q, p)
     if c == d { geometry.two_points_fix_a_line(a, c, p, s) }
   }
+}
+
+// Four segments that meet at four corners pass the test just when those form a near square.
+proof fn near_square_test_is_right(
+  a: Segment,
+  b: Segment,
+  c: Segment,
+  d: Segment,
+  p: Point,
+  q: Point,
+  r: Point,
+  s: Point,
+) {
+  require meet_at(a, b, c, d, p, q, r, s)
+  claim make_near_square(a, b, c, d) == form_near_square(p, q, r, s)
+
+  spec zoom = p.scale * q.scale * r.scale * s.scale
+  spec big_p = enlarged(p, q.scale * r.scale * s.scale)
+  spec big_q = enlarged(q, p.scale * r.scale * s.scale)
+  spec big_r = enlarged(r, p.scale * q.scale * s.scale)
+  spec big_s = enlarged(s, p.scale * q.scale * r.scale)
+  shapes.rungs_make_rectangle(a, b, c, d, p, q, r, s)
+  if form_near_square(p, q, r, s) { ruler.both_are_rectangles(big_p, big_q, big_r, big_s) }
+  if a.is_parallel_to(b) and is_rung(a, b, c) and is_rung(a, b, d) {
+    spec across = big_q.minus(big_p).length_squared()
+    spec down = big_s.minus(big_p).length_squared()
+    nearly_equal_gaps(a, b, c, d, across, down, zoom)
+  }
+}
+
+proof fn nearly_equal_gaps(
+  a: Segment,
+  b: Segment,
+  c: Segment,
+  d: Segment,
+  across: Int,
+  down: Int,
+  zoom: Int,
+) {
+  require zoom > 0, are_apart(a, b, across, zoom), are_apart(c, d, down, zoom)
+  claim are_almost_equally_apart(a, b, c, d) == are_nearly_equal(across, down)
+  claim if are_nearly_equal(across, down) { across > 0 and down > 0 }
+
+  spec width = a.offset(b.start.point())
+  spec height = c.offset(d.start.point())
+  compare_near_gaps(width, a.length_squared(), across, height, c.length_squared(), down, zoom)
+}
+
+// It's opaque, since the prover gets lost if it multiplies out the segments' coordinates.
+spec fn are_nearly_equal_ratios(m: Int, m_scale: Int, n: Int, n_scale: Int) -> Bool {
+  opaque
+  are_nearly_equal(m * n_scale, n * m_scale)
+}
+
+proof fn compare_near_gaps(
+  width: Int,
+  rail: Int,
+  across: Int,
+  height: Int,
+  rung: Int,
+  down: Int,
+  zoom: Int,
+) {
+  require rail > 0, rung > 0, zoom > 0
+  require (width * zoom) * (width * zoom) == rail * across,
+    (height * zoom) * (height * zoom) == rung * down
+  claim are_nearly_equal_ratios(width * width, rail, height * height, rung)
+    == are_nearly_equal(across, down)
+
+  stay_nearly_equal(width * width * rung, height * height * rail, zoom * zoom)
+  stay_nearly_equal(across, down, rail * rung)
+}
+
+proof fn stay_nearly_equal(m: Int, n: Int, factor: Int) {
+  require factor > 0
+  claim are_nearly_equal(m * factor, n * factor) == are_nearly_equal(m, n)
 }

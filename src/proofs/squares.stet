@@ -1,9 +1,9 @@
-// Shows that the tests for a square and a near square agree with a reader, who sees four corners.
+// Shows that the test for a square agrees with a reader, who sees four corners.
 part of shapes
 
 // Whether a and b are opposite sides of a shape whose corners are p, q, r and s, and c and d are
 // the other two.
-spec fn meet_at(
+pub spec fn meet_at(
   a: Segment,
   b: Segment,
   c: Segment,
@@ -19,7 +19,7 @@ spec fn meet_at(
     and (d.has(s) and a.has(s))
 }
 
-// Four segments that meet at four corners pass each test just when those corners form its shape.
+// Four segments that meet at four corners pass the test just when those corners form a square.
 pub proof fn square_test_is_right(
   a: Segment,
   b: Segment,
@@ -32,9 +32,46 @@ pub proof fn square_test_is_right(
 ) {
   require meet_at(a, b, c, d, p, q, r, s)
   claim make_square(a, b, c, d) == form_square(p, q, r, s)
-  claim make_near_square(a, b, c, d) == form_near_square(p, q, r, s)
 
   spec zoom = p.scale * q.scale * r.scale * s.scale
+  spec big_p = enlarged(p, q.scale * r.scale * s.scale)
+  spec big_q = enlarged(q, p.scale * r.scale * s.scale)
+  spec big_r = enlarged(r, p.scale * q.scale * s.scale)
+  spec big_s = enlarged(s, p.scale * q.scale * r.scale)
+  rungs_make_rectangle(a, b, c, d, p, q, r, s)
+  if form_square(p, q, r, s) { ruler.both_are_rectangles(big_p, big_q, big_r, big_s) }
+  if a.is_parallel_to(b) and is_rung(a, b, c) and is_rung(a, b, d) {
+    spec across = big_q.minus(big_p).length_squared()
+    spec down = big_s.minus(big_p).length_squared()
+    equal_gaps(a, b, c, d, across, down, zoom)
+  }
+}
+
+// A rectangle's sides are two rails and two rungs, and are as long as those are apart. The proof
+// for near squares starts from this too.
+pub proof fn rungs_make_rectangle(
+  a: Segment,
+  b: Segment,
+  c: Segment,
+  d: Segment,
+  p: Point,
+  q: Point,
+  r: Point,
+  s: Point,
+) {
+  require meet_at(a, b, c, d, p, q, r, s)
+
+  spec zoom = p.scale * q.scale * r.scale * s.scale
+  spec big_p = enlarged(p, q.scale * r.scale * s.scale)
+  spec big_q = enlarged(q, p.scale * r.scale * s.scale)
+  spec big_r = enlarged(r, p.scale * q.scale * s.scale)
+  spec big_s = enlarged(s, p.scale * q.scale * r.scale)
+  spec has_rungs = a.is_parallel_to(b) and is_rung(a, b, c) and is_rung(a, b, d)
+  claim if is_rectangle(big_p, big_q, big_r, big_s) { has_rungs }
+  claim if has_rungs {
+    sides_span_gaps(a, b, c, d, big_p, big_q, big_r, big_s, zoom)
+  }
+
   stays_on(a, p, q.scale * r.scale * s.scale, zoom)
   stays_on(c, p, q.scale * r.scale * s.scale, zoom)
   stays_on(b, q, p.scale * r.scale * s.scale, zoom)
@@ -44,22 +81,36 @@ pub proof fn square_test_is_right(
   stays_on(a, s, p.scale * q.scale * r.scale, zoom)
   stays_on(d, s, p.scale * q.scale * r.scale, zoom)
 
-  spec big_p = enlarged(p, q.scale * r.scale * s.scale)
-  spec big_q = enlarged(q, p.scale * r.scale * s.scale)
-  spec big_r = enlarged(r, p.scale * q.scale * s.scale)
-  spec big_s = enlarged(s, p.scale * q.scale * r.scale)
-  if form_square(p, q, r, s) or form_near_square(p, q, r, s) {
-    ruler.both_are_rectangles(big_p, big_q, big_r, big_s)
+  if is_rectangle(big_p, big_q, big_r, big_s) {
     rectangle_has_right_angles(a, b, c, d, big_p, big_q, big_r, big_s, zoom)
   }
 
   if are_at_right_angles(a, b, c, d) {
-    gaps_decide_shape(a, b, c, d, big_p, big_q, big_r, big_s, zoom)
+    gaps_give_sides(a, b, c, d, big_p, big_q, big_r, big_s, zoom)
     rung_meets(a, c, p)
     rung_meets(b, c, q)
     rung_meets(b, d, r)
     rung_meets(a, d, s)
   }
+}
+
+// Whether the corners make a rectangle, perhaps a flat one, whose sides are as long as the two gaps
+// are wide.
+spec fn sides_span_gaps(
+  a: Segment,
+  b: Segment,
+  c: Segment,
+  d: Segment,
+  p: Vector,
+  q: Vector,
+  r: Vector,
+  s: Vector,
+  zoom: Int,
+) -> Bool {
+  r.minus(s) == q.minus(p)
+    and q.minus(p).dot(s.minus(p)) == 0
+    and are_apart(a, b, q.minus(p).length_squared(), zoom)
+    and are_apart(c, d, s.minus(p).length_squared(), zoom)
 }
 
 spec fn are_at_right_angles(a: Segment, b: Segment, c: Segment, d: Segment) -> Bool {
@@ -86,7 +137,7 @@ proof fn rectangle_has_right_angles(
 ) {
   require is_on(a, p, zoom), is_on(c, p, zoom), is_on(c, q, zoom), is_on(b, q, zoom)
   require is_on(b, r, zoom), is_on(d, r, zoom), is_on(d, s, zoom), is_on(a, s, zoom)
-  require ruler.is_rectangle(p, q, r, s)
+  require is_rectangle(p, q, r, s)
   claim are_at_right_angles(a, b, c, d)
 
   both_parallel(direction(a), direction(b), s.minus(p))
@@ -97,7 +148,7 @@ proof fn rectangle_has_right_angles(
   parallel(direction(d), q.minus(p), direction(a))
 }
 
-proof fn gaps_decide_shape(
+proof fn gaps_give_sides(
   a: Segment,
   b: Segment,
   c: Segment,
@@ -111,8 +162,7 @@ proof fn gaps_decide_shape(
   require is_on(a, p, zoom), is_on(c, p, zoom), is_on(c, q, zoom), is_on(b, q, zoom)
   require is_on(b, r, zoom), is_on(d, r, zoom), is_on(d, s, zoom), is_on(a, s, zoom)
   require zoom > 0, are_at_right_angles(a, b, c, d)
-  claim are_equally_apart(a, b, c, d) == ruler.is_square(p, q, r, s)
-  claim are_almost_equally_apart(a, b, c, d) == ruler.is_near_square(p, q, r, s)
+  claim sides_span_gaps(a, b, c, d, p, q, r, s, zoom)
 
   runs_along(a, p, s, zoom)
   runs_along(b, q, r, zoom)
@@ -128,15 +178,12 @@ proof fn gaps_decide_shape(
   if not s.minus(p).is_zero() { parallel(direction(a), s.minus(p), q.minus(p)) }
   prove q.minus(p).dot(s.minus(p)) == 0
 
-  // It's a rectangle, whose sides are as long as the two gaps are wide.
   side_is_gap(a, b, p, q, zoom)
   side_is_gap(c, d, p, s, zoom)
-  equal_gaps(a, b, c, d, q.minus(p).length_squared(), s.minus(p).length_squared(), zoom)
-  nearly_equal_gaps(a, b, c, d, q.minus(p).length_squared(), s.minus(p).length_squared(), zoom)
 }
 
 // Whether a and b are the square root of `squared` apart, when the figure is enlarged by `zoom`.
-spec fn are_apart(a: Segment, b: Segment, squared: Int, zoom: Int) -> Bool {
+pub spec fn are_apart(a: Segment, b: Segment, squared: Int, zoom: Int) -> Bool {
   opaque
   gap = a.offset(b.start.point()) * zoom
   gap * gap == a.length_squared() * squared
@@ -157,24 +204,6 @@ proof fn equal_gaps(
   spec width = a.offset(b.start.point())
   spec height = c.offset(d.start.point())
   compare_gaps(width, a.length_squared(), across, height, c.length_squared(), down, zoom)
-}
-
-proof fn nearly_equal_gaps(
-  a: Segment,
-  b: Segment,
-  c: Segment,
-  d: Segment,
-  across: Int,
-  down: Int,
-  zoom: Int,
-) {
-  require zoom > 0, are_apart(a, b, across, zoom), are_apart(c, d, down, zoom)
-  claim are_almost_equally_apart(a, b, c, d) == are_nearly_equal(across, down)
-  claim if are_nearly_equal(across, down) { across > 0 and down > 0 }
-
-  spec width = a.offset(b.start.point())
-  spec height = c.offset(d.start.point())
-  compare_near_gaps(width, a.length_squared(), across, height, c.length_squared(), down, zoom)
 }
 
 // A side that goes straight across from a to b is as long as they're apart.
@@ -211,36 +240,6 @@ proof fn compare_gaps(
 
   spec zoomed = zoom * zoom
   multiply_both_sides(width * width * zoomed, rail * across, rung)
-}
-
-// This is opaque for the same reason as `are_equal_ratios`.
-spec fn are_nearly_equal_ratios(m: Int, m_scale: Int, n: Int, n_scale: Int) -> Bool {
-  opaque
-  are_nearly_equal(m * n_scale, n * m_scale)
-}
-
-proof fn compare_near_gaps(
-  width: Int,
-  rail: Int,
-  across: Int,
-  height: Int,
-  rung: Int,
-  down: Int,
-  zoom: Int,
-) {
-  require rail > 0, rung > 0, zoom > 0
-  require (width * zoom) * (width * zoom) == rail * across,
-    (height * zoom) * (height * zoom) == rung * down
-  claim are_nearly_equal_ratios(width * width, rail, height * height, rung)
-    == are_nearly_equal(across, down)
-
-  stay_nearly_equal(width * width * rung, height * height * rail, zoom * zoom)
-  stay_nearly_equal(across, down, rail * rung)
-}
-
-proof fn stay_nearly_equal(m: Int, n: Int, factor: Int) {
-  require factor > 0
-  claim are_nearly_equal(m * factor, n * factor) == are_nearly_equal(m, n)
 }
 
 proof fn product_fits(offset: Int, squared: Int, length_squared: Int) {
