@@ -118,7 +118,8 @@ test "a figure with no triangles has a key with no thumbnails" with scenarios {
   })
 }
 
-// Each of these once had a near square. The second's and the third's were at exactly nine tenths.
+// Unless it rejects near squares, the search ends on one for each of these. The second's and the
+// third's are at exactly nine tenths.
 test "a square puzzle and its key show no oblong that could pass for a square" with scenarios {
   (total, seed) = each((9, 2), (29, 1), (9, 3), (120, 3))
   with_tool(() => {

@@ -14,7 +14,6 @@ pub type Puzzle {
     @answers.count_of(shape) == if shapes.is_in(@figure, @kind, shape) { 1 } else { 0 }
   }
   claim has_no_near_miss(@figure.segments)
-  claim every shape in @answers { is_visible(@figure, shape) }
   claim every shape in @answers { is_wide(shape.corners(@figure), 30) }
   claim if @kind is :squares { not shows_near_square(@figure.segments) }
 

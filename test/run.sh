@@ -22,16 +22,16 @@ test "$(grep -c 'class="thumbnail"' squares.svg)" = 40
 # Covers every byte of a sheet but the number in its figure's id, which doesn't show.
 checksum() { sed 's/figure-[0-9]*"/figure"/' "$1" | cksum; }
 
-# The rule on near squares leaves a key for triangles as it was, even in this frame.
+# Near squares don't matter to a key for triangles, even in this frame.
 "$PROGRAM" key --frame square -n 44 -s 3 -o triangles.svg
 test "$(checksum triangles.svg)" = "644294949 22182"
 
-# Nor has --figure changed a seeded puzzle or key.
+# The seeded sheets are pinned whole, with their words and layout.
 test "$(checksum puzzle.svg)" = "812106557 1125"
 test "$(checksum key.svg)" = "735613828 14212"
 test "$(checksum squares.svg)" = "3244017288 19940"
 
-# Nor has --pen, at its default. A bold puzzle has the same lines.
+# The default pen is 4, and a bold puzzle differs only in the width of its lines.
 "$PROGRAM" key --total 27 --seed 8 --pen 4 | cmp - key.svg
 "$PROGRAM" puzzle --total 27 --seed 8 --pen 12 -o bold.svg
 sed 's/stroke-width="12"/stroke-width="4"/' bold.svg | cmp - puzzle.svg

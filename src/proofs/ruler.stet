@@ -1,11 +1,6 @@
 // Facts about the terms in ruler.stet.
 part of ruler
 
-pub proof fn stay_apart(p: Point, q: Point, factor: Int) {
-  require factor > 0
-  claim p.is_at(q) == (enlarged(p, q.scale * factor) == enlarged(q, p.scale * factor))
-}
-
 pub proof fn square_is_symmetric(p: Point, q: Point, r: Point, s: Point) {
   require form_square(p, q, r, s)
   claim form_square(q, r, s, p) and form_square(s, r, q, p) and not p.is_at(q)
