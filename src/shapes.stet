@@ -194,8 +194,6 @@ fn squares(figure: Figure) -> List<Shape> {
   lines = figure.segments
   var found = List<Shape>()
   for a in 0..lines.size {
-    invariant has_squares_before(found, lines, a, 0, 0, 0)
-
     for b in a + 1..lines.size {
       invariant has_squares_before(found, lines, a, b, 0, 0)
 

@@ -62,7 +62,6 @@ proof fn has_where_lines_meet(a: Segment, b: Segment, point: Point) {
     a.has(point) == (0 >= b.offset(a.start.point()) >= a.cross(b))
   }
 
-  where_lines_meet(a, b, point)
   if a.cross(b) > 0 {
     // The two cases differ only in sign, since `has_if_along` needs a positive denominator.
     has_if_along(a, point, b.offset(a.start.point()), a.cross(b))
@@ -114,7 +113,6 @@ proof fn covers_both(a: Segment, b: Segment, whole: Segment, point: Point) {
 
   same_line(a, b, b.start.point(), point)
   same_line(a, whole, whole.start.point(), point)
-  keeps_order(point, whole.start, b.start)
   keeps_order(point, a.start, b.end)
 }
 
@@ -125,7 +123,7 @@ pub proof fn meet_once(a: Segment, b: Segment, p: Point, q: Point, third: Segmen
 
   // Cramer's rule puts both points the same share of the way along a.
   where_lines_meet(a, b, p)
-  where_lines_meet(a, b, q)
+  where_lines_meet(a, b, q)  // The same goes for the other point.
   spec share = b.offset(a.start.point())
   same_fraction(p.x, p.scale, q.x, q.scale, a.start.x, share * a.dx(), a.cross(b))
   same_fraction(p.y, p.scale, q.y, q.scale, a.start.y, share * a.dy(), a.cross(b))

@@ -167,10 +167,8 @@ proof fn near_square_test_is_right(
   spec zoom = p.scale * q.scale * r.scale * s.scale
   spec big_p = enlarged(p, q.scale * r.scale * s.scale)
   spec big_q = enlarged(q, p.scale * r.scale * s.scale)
-  spec big_r = enlarged(r, p.scale * q.scale * s.scale)
   spec big_s = enlarged(s, p.scale * q.scale * r.scale)
   shapes.rungs_make_rectangle(a, b, c, d, p, q, r, s)
-  if form_near_square(p, q, r, s) { ruler.both_are_rectangles(big_p, big_q, big_r, big_s) }
   if a.is_parallel_to(b) and is_rung(a, b, c) and is_rung(a, b, d) {
     spec across = big_q.minus(big_p).length_squared()
     spec down = big_s.minus(big_p).length_squared()

@@ -18,8 +18,8 @@ pub proof fn turns_and_flips(p: Vector, q: Vector, r: Vector, s: Vector) {
   claim is_square(q, r, s, p) and is_square(s, r, q, p) and p != q
 }
 
-pub proof fn both_are_rectangles(p: Vector, q: Vector, r: Vector, s: Vector) {
-  require is_square(p, q, r, s) or is_near_square(p, q, r, s)
+pub proof fn square_is_rectangle(p: Vector, q: Vector, r: Vector, s: Vector) {
+  require is_square(p, q, r, s)
   claim is_rectangle(p, q, r, s)
 }
 

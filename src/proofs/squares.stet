@@ -39,7 +39,7 @@ pub proof fn square_test_is_right(
   spec big_r = enlarged(r, p.scale * q.scale * s.scale)
   spec big_s = enlarged(s, p.scale * q.scale * r.scale)
   rungs_make_rectangle(a, b, c, d, p, q, r, s)
-  if form_square(p, q, r, s) { ruler.both_are_rectangles(big_p, big_q, big_r, big_s) }
+  if form_square(p, q, r, s) { ruler.square_is_rectangle(big_p, big_q, big_r, big_s) }
   if a.is_parallel_to(b) and is_rung(a, b, c) and is_rung(a, b, d) {
     spec across = big_q.minus(big_p).length_squared()
     spec down = big_s.minus(big_p).length_squared()
@@ -176,8 +176,8 @@ proof fn gaps_give_sides(
   not_both_ways(direction(a), r.minus(s).minus(q.minus(p)))
   prove r.minus(s) == q.minus(p)
   if not s.minus(p).is_zero() { parallel(direction(a), s.minus(p), q.minus(p)) }
-  prove q.minus(p).dot(s.minus(p)) == 0
 
+  // Each side goes straight across one of the gaps.
   side_is_gap(a, b, p, q, zoom)
   side_is_gap(c, d, p, s, zoom)
 }

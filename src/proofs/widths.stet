@@ -56,7 +56,6 @@ proof fn is_by_its_ends(side: Segment, p: Point, q: Point) {
   require side.offset(p) == 0, side.offset(q) == 0
   claim is_by(side, p) and is_by(side, q)
 
-  has_length(direction(side))
   is_by_offset(side, q)
   sign_is_ignored(0, 30 * p.scale, direction(side).length_squared())
 }
