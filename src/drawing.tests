@@ -1,5 +1,5 @@
 import ./geometry { Peg }
-import ./sketch { line }
+import ./sketch { Dash, line }
 
 fn shown(text: Str) -> List<Segment> {
   Drawing.of(strokes.parse(text)).puzzle(:triangles).figure.segments
@@ -14,11 +14,9 @@ test "a figure is enlarged by the largest whole factor that fits its own width a
   expect shown("0,720 720,0") == [line(0, 720, 720, 0)]
 }
 
-// On a board this small, pieces often overlap.
-type Place = Int where 0 <= it <= 4
-data Dash { x1: Place, y1: Place, x2: Place, y2: Place } where (x1, y1) != (x2, y2)
-
-test "the same ink makes the same figure, in any order, direction or pieces" (dashes: [Dash; 9]) {
+test "the same ink makes the same figure, in any order, direction or pieces" (
+  dashes: [Dash<4>; 9],
+) {
   whole = dashes.map(it => "{2 * it.x1},{2 * it.y1} {2 * it.x2},{2 * it.y2}")
   halved = dashes.reversed().map(it => {
     middle = "{it.x1 + it.x2},{it.y1 + it.y2}"

@@ -1,18 +1,15 @@
 import ./key
 import ./model
-import ./sketch { line, polygon }
+import ./sketch { Dash, line, polygon }
 
 // On a board this small most figures are legible, and many have loose ends and separate parts.
-type Place = Int where 0 <= it <= 2
-data Dash { x1: Place, y1: Place, x2: Place, y2: Place } where (x1, y1) != (x2, y2)
-
-test "a file's count is the model's, and its lines are read back" (dashes: [Dash; 7]) {
+test "a file's count is the model's, and its lines are read back" (dashes: [Dash<2>; 7]) {
   var pieces = dashes.map(it => line(it.x1 + 1, it.y1 + 1, it.x2 + 1, it.y2 + 1))
   if each(false, true) { pieces = pieces[..4] + polygon([(0, 0), (6, 0), (0, 6)]) }
   kind = each(Kind.all)
   (puzzle, drawing) = accept(strokes.print(pieces), kind) catch :rejected(_) { return }
 
-  expected = if kind is :squares { model.squares(pieces) } else { model.triangles(pieces) }
+  expected = model.counted(pieces, kind)
   summary = key.summary(puzzle, :drawn(drawing))
   expect summary.lines()[0] == kind.counted(expected.size)
   if kind is :triangles {

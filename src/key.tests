@@ -4,6 +4,7 @@ import ./paper { Paper, Picture, Place }
 import ./pen { widest_on_key }
 import ./reader
 import ./search { Request }
+import ./seeded { each_puzzle }
 import ./sketch { drawing_of, each_odd_figure, flag, line, polygon, square_at }
 import ./board { Frame }
 
@@ -18,7 +19,7 @@ fn shades(corners: [(F64, F64)], shape: [model.Dot]) -> Bool {
 fn check_thumbnails(request: Request) {
   sheet = draw(search.make(request), :seeded(request.seed))
   lines = reader.segments(sheet)
-  expected = if request.kind is :squares { model.squares(lines) } else { model.triangles(lines) }
+  expected = model.counted(lines, request.kind)
   thumbnails = reader.thumbnails(sheet)
   shaded = thumbnails.map(picture => reader.shaded_corners(picture))
 
@@ -104,7 +105,7 @@ fn check_page(puzzle: Puzzle, source: Source) {
 
   thumbnails = pictures[1..]
   shaded = thumbnails.map(picture => picture.shaded())
-  expected = if puzzle.kind is :squares { model.squares(lines) } else { model.triangles(lines) }
+  expected = model.counted(lines, puzzle.kind)
   expect thumbnails.size == expected.size
   expect sheet.parts(:words)[1].words == puzzle.kind.counted(thumbnails.size)
   for shape in expected {
@@ -118,12 +119,6 @@ fn check_page(puzzle: Puzzle, source: Source) {
     box = picture.bounds()
     expect words_at(sheet, (box.left + box.right) / 2.0, box.bottom + 15.0) == ["{at + 1}"]
   }
-}
-
-fn each_puzzle(total: Int, seed: Int) -> Puzzle {
-  frame = each(Frame.all)
-  kind: Kind = if frame is :square { each(Kind.all) } else { :triangles }
-  search.make(Request { kind, frame, total, seed })
 }
 
 test "the page shows each shape in a numbered thumbnail, with none hidden or cut off" {
@@ -285,7 +280,7 @@ test "with the widest pen that's taken, no outline touches a line that it misses
 // Checks the widest pen against the model's measures, and then looks at the key that it draws.
 fn check_boldest_key(puzzle: Puzzle) {
   lines = puzzle.figure.segments
-  counted = if puzzle.kind is :squares { model.squares(lines) } else { model.triangles(lines) }
+  counted = model.counted(lines, puzzle.kind)
   var most = min(24.0, model.closest_miss(lines) - 1.0 - 4.0)
   for shape in model.triangles(lines) { most = min(most, model.circle_in(shape) - 1.0 - 4.0) }
   for shape in counted { most = min(most, model.circle_in(shape) - 5.0 - 4.0) }

@@ -4,6 +4,7 @@ import server/scenarios { CommandResult, check_all_or_nothing, read_file, run_co
 import ./model
 import ./paper { Paper }
 import ./reader
+import ./seeded { Style }
 
 fn with_tool(scene: fn()) { scenarios.run(main, autostart: false, scene) }
 
@@ -330,15 +331,10 @@ test "a file's `lines` give the same output as the file" with scenarios {
 }
 
 test "a seeded figure's `lines` are read back with the same lines and shapes" with scenarios {
-  (frame, shape) = each(
-    ("triangle", "triangles"),
-    ("square", "triangles"),
-    ("hexagon", "triangles"),
-    ("square", "squares"),
-  )
+  style = each(Style.all)
   with_tool(() => {
-    seeded = "--frame {frame} --shape {shape} -n 19 -s 4"
-    kept = "--figure kept.txt --shape {shape} -n 19"
+    seeded = "--frame {style.frame.name} --shape {style.kind.name} -n 19 -s 4"
+    kept = "--figure kept.txt --shape {style.kind.name} -n 19"
     expect run_command("lines {seeded} -o kept.txt") == CommandResult {}
     expect printed("lines {kept}") == saved("kept.txt")
     expect shaded_shapes(printed("key {kept}")) == shaded_shapes(printed("key {seeded}"))

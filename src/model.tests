@@ -2,6 +2,7 @@
 // checks that each side is inked from end to end. It merges nothing, and calls none of the program.
 import big { Integer }
 import ./geometry { Segment }
+import ./shapes { Kind }
 
 // The point (x / w, y / w) in lowest terms, with w > 0.
 pub data Dot { x: Int, y: Int, w: Int }
@@ -113,6 +114,13 @@ pub fn squares(pieces: [Segment]) -> List<List<Dot>> {
   }
 
   found.keys().sorted()
+}
+
+pub fn counted(pieces: [Segment], kind: Kind) -> List<List<Dot>> {
+  match kind {
+    :triangles => triangles(pieces)
+    :squares => squares(pieces)
+  }
 }
 
 fn is_right_angle(p: Dot, corner: Dot, r: Dot) -> Bool {

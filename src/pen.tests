@@ -1,7 +1,7 @@
 import ./board { Frame }
 import ./model
 import ./search { Request }
-import ./sketch { line, oblong, polygon, square_at }
+import ./sketch { Dash, line, oblong, polygon, square_at }
 
 fn widest(pieces: [Segment]) -> Int { widest_line(Figure.of(pieces), 25) }
 
@@ -47,11 +47,8 @@ test "a seeded figure has the room that the model measures" {
   check_against_model(search.make(request).figure, each(12, 25))
 }
 
-type Place = Int where 0 <= it <= 4
-data Dash { x1: Place, y1: Place, x2: Place, y2: Place } where (x1, y1) != (x2, y2)
-
-test "any figure has the room that the model measures" (dashes: [Dash; 4]) {
+test "any figure has the room that the model measures" (dashes: [Dash<4>; 4]) {
   step = each(30, 90)
-  pieces = dashes.map(it => line(it.x1 * step, it.y1 * step, it.x2 * step, it.y2 * step))
+  pieces = dashes.map(dash => dash.piece(step))
   check_against_model(Figure.of(pieces), 25)
 }

@@ -1,14 +1,10 @@
-import ./board { Frame }
 import ./paper { Paper }
-import ./search { Request }
-import ./shapes { Kind }
+import ./seeded { each_puzzle }
 import ./sketch { each_odd_figure }
 
 test "the puzzle shows its whole figure, large and clear of the words" {
-  frame = each(Frame.all)
-  kind: Kind = if frame is :square { each(Kind.all) } else { :triangles }
   seed = each(1, Int.min_value())
-  puzzle = search.make(Request { kind, frame, total: 24, seed })
+  puzzle = each_puzzle(24, seed)
 
   sheet = Paper.of(draw(puzzle, :seeded(seed)))
   sheet.check_nothing_is_hidden()

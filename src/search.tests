@@ -1,26 +1,16 @@
 import ./model
-
-table Style   | kind: Kind | frame: Frame {
-  in_triangle | :triangles | :triangle
-  in_square   | :triangles | :square
-  in_hexagon  | :triangles | :hexagon
-  squares     | :squares   | :square
-}
-
-fn made(style: Style, total: Total, seed: Int) -> Puzzle {
-  make(Request { kind: style.kind, frame: style.frame, total, seed })
-}
+import ./seeded { Style, each_puzzle }
 
 test "every total up to 60 is reached" {
   set_time_limit(120s)
   total = each(1..=60)
-  expect made(each(Style.all), total, total).total() == total
+  expect each_puzzle(total, total).total() == total
 }
 
 test "the model agrees with what's made, and finds it legible" {
   (style, total) = (each(Style.all), each(7, 24, 45))
-  lines = made(style, total, each(-1, 2, Int.max_value())).figure.segments
-  found = if style.kind is :squares { model.squares(lines) } else { model.triangles(lines) }
+  lines = style.puzzle(total, each(-1, 2, Int.max_value())).figure.segments
+  found = model.counted(lines, style.kind)
   expect found.size == total
   expect model.closest_miss(lines) >= 18.0 - 1e-9
   expect found.all(corners => model.width(corners) >= 30.0 - 1e-9)
@@ -29,15 +19,15 @@ test "the model agrees with what's made, and finds it legible" {
 
 test "a seed repeats its figure, and other seeds mostly give others" {
   style = each(Style.all)
-  figures = List.filled_by(10, seed => made(style, 22, seed).figure.segments)
-  expect made(style, 22, 3).figure.segments == figures[3]
+  figures = List.filled_by(10, seed => style.puzzle(22, seed).figure.segments)
+  expect style.puzzle(22, 3).figure.segments == figures[3]
   expect Set.of(figures).size >= 7
 }
 
 test "a total that can't be reached gives the nearest" {
-  expect made(:in_triangle, 0, 1).total() == 1
-  expect made(:squares, 0, 1).total() == 1
-  expect made(:in_hexagon, 0, 1).total() == 0
+  expect Style.in_triangle.puzzle(0, 1).total() == 1
+  expect Style.squares.puzzle(0, 1).total() == 1
+  expect Style.in_hexagon.puzzle(0, 1).total() == 0
 }
 
 test "of the figures that were compared, the one with the fewest lines is kept" {

@@ -1,5 +1,5 @@
 import ./model
-import ./sketch { flag, line, pentagram, polygon, square_at, square_grid, triangle_grid }
+import ./sketch { Dash, flag, line, pentagram, polygon, square_at, square_grid, triangle_grid }
 
 fn count_triangles(pieces: [Segment]) -> Int { triangles(Figure.of(pieces)).size }
 
@@ -32,14 +32,8 @@ fn as_dots(figure: Figure, found: [Shape]) -> List<List<model.Dot>> {
     .sorted()
 }
 
-// On a board this small, pieces often overlap, and three lines often meet.
-type Place = Int where 0 <= it <= 4
-data Stroke { x1: Place, y1: Place, x2: Place, y2: Place } where (x1, y1) != (x2, y2)
-
-fn Stroke.piece(self) -> Segment { line(@x1 * 180, @y1 * 180, @x2 * 180, @y2 * 180) }
-
-test "the triangles on a small board are the model's" (strokes: [Stroke; 12]) {
-  pieces = strokes.map(stroke => stroke.piece())
+test "the triangles on a small board are the model's" (dashes: [Dash<4>; 12]) {
+  pieces = dashes.map(dash => dash.piece(180))
   figure = Figure.of(pieces)
   expect as_dots(figure, triangles(figure)) == model.triangles(pieces)
 }
@@ -76,14 +70,14 @@ test "a square's corners can be fractions" {
   expect as_dots(figure, find(figure, :squares)) == [corners.sorted()]
 }
 
-// Strokes seldom make a square by chance, so each is drawn at all four quarter turns.
-test "the squares on a small board are the model's" (turned: [Stroke; 4], others: [Stroke; 3]) {
-  var pieces = others.map(stroke => stroke.piece())
-  for stroke in turned {
-    var next = stroke
+// Dashes seldom make a square by chance, so each is drawn at all four quarter turns.
+test "the squares on a small board are the model's" (turned: [Dash<4>; 4], others: [Dash<4>; 3]) {
+  var pieces = others.map(dash => dash.piece(180))
+  for dash in turned {
+    var next = dash
     for _ in 0..4 {
-      pieces.push(next.piece())
-      next = Stroke { x1: 4 - next.y1, y1: next.x1, x2: 4 - next.y2, y2: next.x2 }
+      pieces.push(next.piece(180))
+      next = Dash<4> { x1: 4 - next.y1, y1: next.x1, x2: 4 - next.y2, y2: next.x2 }
     }
   }
 

@@ -1,7 +1,6 @@
-import ./board { Frame }
 import ./geometry { Point, Segment }
 import ./model
-import ./search { Request }
+import ./seeded { each_puzzle }
 import ./shapes { Kind }
 import ./sketch { flag, line, polygon, square_at, square_grid, triangle_grid }
 
@@ -57,10 +56,8 @@ fn check_order(puzzle: Puzzle) {
 }
 
 test "a seeded figure's groups go by area, and then as on a page" {
-  frame = each(Frame.all)
-  kind: Kind = if frame is :square { each(Kind.all) } else { :triangles }
   (total, seed) = each((24, 1), (39, 731), (55, 760))
-  check_order(search.make(Request { kind, frame, total, seed }))
+  check_order(each_puzzle(total, seed))
 }
 
 type Nudge = Int where 0 <= it <= 30

@@ -59,6 +59,17 @@ pub fn square_grid(cells: Int, side: Int) -> List<Segment> {
   pieces
 }
 
+pub type Step<last> = Int where 0 <= it <= last
+
+// A piece to be generated, on a board whose coordinates go from 0 to `last`. On a small board,
+// pieces often overlap, and three lines often meet.
+pub data Dash<last> { x1: Step<last>, y1: Step<last>, x2: Step<last>, y2: Step<last> }
+  where (x1, y1) != (x2, y2)
+
+pub fn Dash.piece(self, zoom: Int) -> Segment {
+  line(@x1 * zoom, @y1 * zoom, @x2 * zoom, @y2 * zoom)
+}
+
 pub fn drawing_of(pieces: [Segment]) -> Drawing { Drawing.of([Stroke { line_number: 1, pieces }]) }
 
 // Figures with no frame, as flat or as narrow as they come, and of odd widths.

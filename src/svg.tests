@@ -3,13 +3,19 @@ import ./paper { Paper }
 import ./pen { PenWidth }
 import ./question
 import ./shapes { Kind }
-import ./sketch { drawing_of, line, square_at }
+import ./sketch { Step, drawing_of, line, square_at }
 import ./source { Source }
 
 // A frame with one line across it. There are few, so the sheets on a page often have the same
 // figure, or else the same size, seed, total and number of lines.
-type Place = Int where 0 <= it <= 2
-data Sample { top: Place, bottom: Place, kind: Kind, pen: PenWidth, has_seed: Bool, is_key: Bool }
+data Sample {
+  top: Step<2>,
+  bottom: Step<2>,
+  kind: Kind,
+  pen: PenWidth,
+  has_seed: Bool,
+  is_key: Bool,
+}
 
 fn Sample.sheet(self) -> Text {
   drawing = drawing_of(square_at(0, 0, 2) + [line(@top, 0, @bottom, 2)])
