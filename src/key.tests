@@ -1,49 +1,17 @@
+import ./board { Frame }
 import ./geometry { Segment }
 import ./model
 import ./paper { Paper, Picture, Place }
 import ./pen { widest_on_key }
 import ./reader
-import ./search { Request }
-import ./seeded { each_puzzle }
+import ./seeded { Style, each_puzzle }
 import ./sketch { drawing_of, each_odd_figure, flag, line, polygon, square_at }
-import ./board { Frame }
 
 // Corners are printed to two places.
 fn shades(corners: [(F64, F64)], shape: [model.Dot]) -> Bool {
   corners.size == shape.size and shape.all(dot => {
     (x, y) = dot.floats()
     corners.any(corner => (corner.0 - x).abs() < 0.0051 and (corner.1 - y).abs() < 0.0051)
-  })
-}
-
-fn check_thumbnails(request: Request) {
-  sheet = draw(search.make(request), :seeded(request.seed))
-  lines = reader.segments(sheet)
-  expected = model.counted(lines, request.kind)
-  thumbnails = reader.thumbnails(sheet)
-  shaded = thumbnails.map(picture => reader.shaded_corners(picture))
-
-  expect reader.captions(sheet)[1] == "{thumbnails.size} {request.kind.name}"
-  expect thumbnails.size == expected.size
-  for shape in expected { expect shaded.count(corners => shades(corners, shape)) == 1 }
-  for at, picture in thumbnails { expect reader.captions(picture)[0] == "{at + 1}" }
-}
-
-test "each triangle in the printed figure is shaded in just one thumbnail" {
-  check_thumbnails(Request {
-    kind: :triangles,
-    frame: each(Frame.all),
-    total: each(9, 31, 64),
-    seed: each(1, 2),
-  })
-}
-
-test "each square in the printed figure is shaded in just one thumbnail" {
-  check_thumbnails(Request {
-    kind: :squares,
-    frame: :square,
-    total: each(9, 31, 64),
-    seed: each(1..=4),
   })
 }
 
@@ -97,7 +65,8 @@ fn check_stands_out(picture: Picture, shape: [model.Dot]) {
 // Checks the key as it looks on the page, against the shapes that the model finds.
 fn check_page(puzzle: Puzzle, source: Source) {
   lines = puzzle.figure.segments
-  sheet = Paper.of(draw(puzzle, source))
+  text = draw(puzzle, source)
+  sheet = Paper.of(text)
   sheet.check_nothing_is_hidden()
   pictures = sheet.pictures()
   for picture in pictures { picture.check_shows(lines) }
@@ -107,7 +76,8 @@ fn check_page(puzzle: Puzzle, source: Source) {
   shaded = thumbnails.map(picture => picture.shaded())
   expected = model.counted(lines, puzzle.kind)
   expect thumbnails.size == expected.size
-  expect sheet.parts(:words)[1].words == puzzle.kind.counted(thumbnails.size)
+  noun = if thumbnails.size == 1 { puzzle.kind.singular } else { puzzle.kind.name }
+  expect sheet.parts(:words)[1].words == "{thumbnails.size} {noun}"
   for shape in expected {
     expect shaded.count(corners => shades(corners, shape)) == 1
     for at, corners in shaded {
@@ -115,10 +85,20 @@ fn check_page(puzzle: Puzzle, source: Source) {
     }
   }
 
+  // A thumbnail's number is painted below it, and is in the same element.
+  elements = reader.thumbnails(text)
+  expect elements.size == thumbnails.size
   for at, picture in thumbnails {
+    expect reader.captions(elements[at])[0] == "{at + 1}"
     box = picture.bounds()
     expect words_at(sheet, (box.left + box.right) / 2.0, box.bottom + 15.0) == ["{at + 1}"]
   }
+}
+
+test "each shape in the printed figure is shaded in just one thumbnail" {
+  style = each(Style.all)
+  seed = if style.kind is :squares { each(1..=4) } else { each(1, 2) }
+  check_page(style.puzzle(each(9, 31, 64), seed), :seeded(seed))
 }
 
 test "the page shows each shape in a numbered thumbnail, with none hidden or cut off" {

@@ -1,5 +1,6 @@
 // Works out what a sheet paints, and where on the page, as a viewer would. It knows only the SVG
-// that the sheets use, and panics at anything else, which might hide a part or move it.
+// that the sheets use, and panics at anything else, which might hide a part or move it. To
+// test just a sheet's words or its exact coordinates, use reader.tests, which is simpler.
 import colors
 import ./geometry { Segment }
 

@@ -1,4 +1,6 @@
-// Reads a sheet back, so that tests can judge what's really printed.
+// Reads what a sheet's source says: its words, and its lines and corners in the figure's own exact
+// coordinates. It ignores transforms, links and colors, so to test where anything is on the page or
+// whether it can be seen, use paper.tests.
 import ./geometry { Segment }
 import ./sketch { line }
 
