@@ -1,21 +1,21 @@
-// These tests run the real main on a simulated machine.
+// These tests run the real main on a simulated machine. They go by subject: seeded sheets, `count`
+// and `lines`, a figure's file, a missed total, the pen, saving, and which failure is told.
 import file_details
 import server/scenarios { CommandResult, check_all_or_nothing, read_file, run_command, write_file }
+import ./commands {
+  check_widest_pen, each_tight_figure, names_for, printed, run_on, saved, shaded_shapes, thickened,
+}
 import ./model
 import ./paper { Paper }
 import ./reader
+import ./samples { bold_key, bold_puzzle, forty_squares, narrow_gap, roof, star }
 import ./seeded { Style }
+
+const same_file = "how-many: --out and --figure are the same file, so the figure would be lost\n"
 
 fn with_tool(scene: fn()) { scenarios.run(main, autostart: false, scene) }
 
-// What a command prints, if it succeeds quietly.
-fn printed(arguments: Str) -> Text {
-  run = run_command(arguments)
-  expect run.exit_code == 0 and run.stderr == ""
-  run.stdout
-}
-
-fn saved(name: Str) -> Text { read_file(name) else panic("{name} wasn't saved") }
+// ---- Seeded sheets ----
 
 test "the printed puzzle has the requested total, and doesn't tell it" with scenarios {
   with_tool(() => {
@@ -41,48 +41,6 @@ test "the figure is in the frame that was chosen" with scenarios {
   })
 }
 
-test "a saved sheet is the one that's printed, and another seed's isn't" with scenarios {
-  with_tool(() => {
-    expect run_command("puzzle -s 7 -o sheet.svg") == CommandResult {}
-    expect read_file("sheet.svg") == printed("puzzle -s 7")
-    expect reader.segments(printed("puzzle -s 7")) != reader.segments(printed("puzzle -s 8"))
-  })
-}
-
-test "a missed total is reported, and the nearest figure is still made" with scenarios {
-  with_tool(() => {
-    run = run_command("puzzle --total 0")
-    expect run.exit_code == 1
-    expect run.stderr == "how-many: this figure has 1 triangle, the nearest to 0 that was found\n"
-    expect model.triangles(reader.segments(run.stdout)).size == 1
-  })
-}
-
-test "a wrong option makes no sheet" with scenarios {
-  (arguments, message) = each(
-    ("", "a command is needed"),
-    ("puzzle -n -1", "--total: can't be negative"),
-    ("puzzle --pen 25", "--pen: has to be from 4 to 24"),
-    ("key --pen 3", "--pen: has to be from 4 to 24"),
-    ("count --pen -4", "--pen: has to be from 4 to 24"),
-    ("lines --pen 4.5", "--pen has to be an integer"),
-    ("puzzle --shape circles", "--shape has to be one of triangles, squares"),
-    ("puzzle --shape squares --frame hexagon", "squares need --frame square"),
-  )
-
-  with_tool(() => {
-    expect run_command(arguments)
-      == CommandResult { exit_code: 2, stderr: "how-many: {message} (see --help)\n" }
-  })
-}
-
-test "a sheet that can't be saved is reported" with scenarios {
-  with_tool(() => {
-    message = "how-many: couldn't write the sheet: \"no/sheet.svg\": no such file or folder\n"
-    expect run_command("puzzle -o no/sheet.svg") == CommandResult { exit_code: 3, stderr: message }
-  })
-}
-
 test "a key is for the same figure as its puzzle" with scenarios {
   options = each("", "--shape squares -n 14 -s 9", "--frame hexagon -s -3")
   with_tool(() => {
@@ -99,15 +57,6 @@ test "the left one of a mirrored pair has the earlier thumbnail" with scenarios 
     expect first.map(corner => corner.1).sorted() == second.map(corner => corner.1).sorted()
     expect first.sum(corner => corner.0) < second.sum(corner => corner.0)
     if number == 13 { expect first.has((117.0, 577.2)) }
-  })
-}
-
-test "a key gives the true total when the requested one is missed" with scenarios {
-  with_tool(() => {
-    run = run_command("key --shape squares --total 0")
-    expect run.exit_code == 1
-    expect reader.captions(run.stdout)[1] == "1 square"
-    expect reader.thumbnails(run.stdout).size == 1
   })
 }
 
@@ -135,15 +84,16 @@ test "a square puzzle and its key show no oblong that could pass for a square" w
   })
 }
 
-test "the key that's saved after a miss has no near square" with scenarios {
+test "a key that's pasted after another puzzle shows its own figure" with scenarios {
   with_tool(() => {
-    message = "how-many: this figure has 1 square, the nearest to 0 that was found\n"
-    expect run_command("key --shape squares -n 0 -o key.svg")
-      == CommandResult { exit_code: 1, stderr: message }
-    expect model.near_squares(reader.segments(saved("key.svg"))) == []
-    expect reader.thumbnails(saved("key.svg")).size == 1
+    (other, sheet) = (printed("puzzle -n 27 -s 8"), printed("key -n 5 -s 1"))
+    page = paper.pasted([other, sheet])
+    for picture in page[1].pictures() { picture.check_shows(reader.segments(sheet)) }
+    expect page == [Paper.of(other), Paper.of(sheet)]
   })
 }
+
+// ---- `count` and `lines` ----
 
 test "`count` gives the total, and then the key's groups in order" with scenarios {
   (options, kind) = each(("-n 27 -s 8", Kind.triangles), ("--shape squares -n 27", Kind.squares))
@@ -171,16 +121,6 @@ test "`count` gives a seeded square's area as a share of the frame" with scenari
   })
 }
 
-test "`count` reports a miss and saves a file as `key` does" with scenarios {
-  with_tool(() => {
-    message = "how-many: this figure has 1 square, the nearest to 0 that was found\n"
-    expect run_command("count --shape squares -n 0 -o count.txt")
-      == CommandResult { exit_code: 1, stderr: message }
-    expect saved("count.txt") == "1 square\nThe whole frame: 1\n"
-    expect printed("count --frame square -n 0") == "0 triangles\n"
-  })
-}
-
 test "`lines` gives the segments of the puzzle's figure" with scenarios {
   with_tool(() => {
     expect printed("lines -n 5")
@@ -191,21 +131,35 @@ test "`lines` gives the segments of the puzzle's figure" with scenarios {
   })
 }
 
-const star = """
-  # A star in a pentagon
-  10,0 20,7 16,19 4,19 0,7 10,0
-
-  10,0 16,19 0,7 20,7 4,19 10,0  # the star
-
-  """
-
-const forty_squares = "0,0 0,8\n0,0 8,0\n2,0 2,8\n0,2 8,2\n4,0 4,8\n0,4 8,4\n6,0 6,8\n0,6 8,6\n"
-  + "8,0 8,8\n0,8 8,8\n3,1 5,1 5,3 3,3 3,1\n3,5 5,5 5,7 3,7 3,5\n"
-
-fn run_on(figure: Str, arguments: Str) -> CommandResult {
-  write_file("figure.txt", figure)
-  run_command("{arguments} --figure figure.txt")
+test "`lines` merges a file's pieces, and keeps its coordinates" with scenarios {
+  pieces = "12,9 8,9\n8,5 4,9 6,9\n5,9 9,9\n12,9 10,7 8,5\n8,9 8,5\n8,5 8,9\n"
+  with_tool(() => {
+    expect run_on(pieces, "lines")
+      == CommandResult { stdout: "4,9 8,5\n4,9 12,9\n8,5 8,9\n8,5 12,9\n" }
+  })
 }
+
+test "a file's `lines` give the same output as the file" with scenarios {
+  (figure, kind) = each((star, Kind.triangles), (forty_squares, Kind.squares))
+  with_tool(() => {
+    again = run_on(figure, "lines --shape {kind.name}").stdout
+    command = "{each(Command.all).name} --shape {kind.name}"
+    expect run_on(again, command) == CommandResult { stdout: run_on(figure, command).stdout }
+  })
+}
+
+test "a seeded figure's `lines` are read back with the same lines and shapes" with scenarios {
+  style = each(Style.all)
+  with_tool(() => {
+    seeded = "--frame {style.frame.name} --shape {style.kind.name} -n 19 -s 4"
+    kept = "--figure kept.txt --shape {style.kind.name} -n 19"
+    expect run_command("lines {seeded} -o kept.txt") == CommandResult {}
+    expect printed("lines {kept}") == saved("kept.txt")
+    expect shaded_shapes(printed("key {kept}")) == shaded_shapes(printed("key {seeded}"))
+  })
+}
+
+// ---- A figure's file ----
 
 test "a file's figure is counted, with no default total" with scenarios {
   with_tool(() => {
@@ -223,22 +177,32 @@ test "a file's figure is counted, with no default total" with scenarios {
   })
 }
 
-test "a file with another total is still counted, and both totals are told" with scenarios {
-  pinwheel = "0,0 2,0 2,2 0,2 0,0\n0,0 2,1\n2,0 1,2\n2,2 0,1\n0,2 1,0\n"
+test "a file may begin with a byte order mark" with scenarios {
   with_tool(() => {
-    expect run_on(pinwheel, "count --shape squares -n 24") == CommandResult {
-      exit_code: 1,
-      stdout: "2 squares\nArea 4/5: 1\nArea 4: 1\n",
-      stderr: "how-many: this figure has 2 squares, and not 24\n",
-    }
+    expect run_on("\u{feff}# A roof\n{roof}", "count")
+      == CommandResult { stdout: "3 triangles\n1 region: 2\n2 regions: 1\n" }
   })
 }
 
-test "`lines` merges a file's pieces, and keeps its coordinates" with scenarios {
-  pieces = "12,9 8,9\n8,5 4,9 6,9\n5,9 9,9\n12,9 10,7 8,5\n8,9 8,5\n8,5 8,9\n"
+test "a file that can't be read is reported" with scenarios {
   with_tool(() => {
-    expect run_on(pieces, "lines")
-      == CommandResult { stdout: "4,9 8,5\n4,9 12,9\n8,5 8,9\n8,5 12,9\n" }
+    message = "how-many: couldn't read the figure: \"none.txt\": no such file or folder\n"
+    expect run_command("key --figure none.txt") == CommandResult { exit_code: 2, stderr: message }
+  })
+}
+
+test "a file may have 5,000 pieces, and no more" with scenarios {
+  most = each(
+    "0,0 1,0 1,1 0,1 0,0\n".repeat(1250),
+    "0,0 1,0\n1,0 1,1\n1,1 0,1\n0,1 0,0\n".repeat(1250),
+    "0,0" + " 1,0 1,1 0,1 0,0".repeat(1250) + "\n",
+  )
+
+  with_tool(() => {
+    expect run_on(most, "count --shape squares")
+      == CommandResult { stdout: "1 square\nArea 1: 1\n" }
+    expect run_on(most + "0,0 1,1\n", "count")
+      == CommandResult { exit_code: 2, stderr: "how-many: the figure has over 5,000 pieces\n" }
   })
 }
 
@@ -286,109 +250,58 @@ test "a refused file prints nothing, and leaves the file at --out alone" with sc
   })
 }
 
-test "a file may begin with a byte order mark" with scenarios {
+// ---- A missed total ----
+
+test "a missed total is reported, and the nearest figure is still made" with scenarios {
   with_tool(() => {
-    expect run_on("\u{feff}# A roof\n{roof}", "count")
-      == CommandResult { stdout: "3 triangles\n1 region: 2\n2 regions: 1\n" }
+    run = run_command("puzzle --total 0")
+    expect run.exit_code == 1
+    expect run.stderr == "how-many: this figure has 1 triangle, the nearest to 0 that was found\n"
+    expect model.triangles(reader.segments(run.stdout)).size == 1
   })
 }
 
-test "a file that can't be read is reported" with scenarios {
+test "a key gives the true total when the requested one is missed" with scenarios {
   with_tool(() => {
-    message = "how-many: couldn't read the figure: \"none.txt\": no such file or folder\n"
-    expect run_command("key --figure none.txt") == CommandResult { exit_code: 2, stderr: message }
+    run = run_command("key --shape squares --total 0")
+    expect run.exit_code == 1
+    expect reader.captions(run.stdout)[1] == "1 square"
+    expect reader.thumbnails(run.stdout).size == 1
   })
 }
 
-test "a file may have 5,000 pieces, and no more" with scenarios {
-  most = each(
-    "0,0 1,0 1,1 0,1 0,0\n".repeat(1250),
-    "0,0 1,0\n1,0 1,1\n1,1 0,1\n0,1 0,0\n".repeat(1250),
-    "0,0" + " 1,0 1,1 0,1 0,0".repeat(1250) + "\n",
-  )
-
+test "the key that's saved after a miss has no near square" with scenarios {
   with_tool(() => {
-    expect run_on(most, "count --shape squares")
-      == CommandResult { stdout: "1 square\nArea 1: 1\n" }
-    expect run_on(most + "0,0 1,1\n", "count")
-      == CommandResult { exit_code: 2, stderr: "how-many: the figure has over 5,000 pieces\n" }
+    message = "how-many: this figure has 1 square, the nearest to 0 that was found\n"
+    expect run_command("key --shape squares -n 0 -o key.svg")
+      == CommandResult { exit_code: 1, stderr: message }
+    expect model.near_squares(reader.segments(saved("key.svg"))) == []
+    expect reader.thumbnails(saved("key.svg")).size == 1
   })
 }
 
-test "a bad line is reported before the limit on pieces" with scenarios {
+test "`count` reports a miss and saves a file as `key` does" with scenarios {
   with_tool(() => {
-    expect run_on("0,0 1,0\n".repeat(5001) + "0,0", "lines").stderr.contains("line 5002:")
+    message = "how-many: this figure has 1 square, the nearest to 0 that was found\n"
+    expect run_command("count --shape squares -n 0 -o count.txt")
+      == CommandResult { exit_code: 1, stderr: message }
+    expect saved("count.txt") == "1 square\nThe whole frame: 1\n"
+    expect printed("count --frame square -n 0") == "0 triangles\n"
   })
 }
 
-test "a file's `lines` give the same output as the file" with scenarios {
-  (figure, kind) = each((star, Kind.triangles), (forty_squares, Kind.squares))
+test "a file with another total is still counted, and both totals are told" with scenarios {
+  pinwheel = "0,0 2,0 2,2 0,2 0,0\n0,0 2,1\n2,0 1,2\n2,2 0,1\n0,2 1,0\n"
   with_tool(() => {
-    again = run_on(figure, "lines --shape {kind.name}").stdout
-    command = "{each(Command.all).name} --shape {kind.name}"
-    expect run_on(again, command) == CommandResult { stdout: run_on(figure, command).stdout }
+    expect run_on(pinwheel, "count --shape squares -n 24") == CommandResult {
+      exit_code: 1,
+      stdout: "2 squares\nArea 4/5: 1\nArea 4: 1\n",
+      stderr: "how-many: this figure has 2 squares, and not 24\n",
+    }
   })
 }
 
-test "a seeded figure's `lines` are read back with the same lines and shapes" with scenarios {
-  style = each(Style.all)
-  with_tool(() => {
-    seeded = "--frame {style.frame.name} --shape {style.kind.name} -n 19 -s 4"
-    kept = "--figure kept.txt --shape {style.kind.name} -n 19"
-    expect run_command("lines {seeded} -o kept.txt") == CommandResult {}
-    expect printed("lines {kept}") == saved("kept.txt")
-    expect shaded_shapes(printed("key {kept}")) == shaded_shapes(printed("key {seeded}"))
-  })
-}
-
-fn shaded_shapes(sheet: Str) -> List<List<(F64, F64)>> {
-  reader.thumbnails(sheet).map(picture => reader.shaded_corners(picture).sorted()).sorted()
-}
-
-const roof = "0,4 4,0 8,4 0,4\n4,0 4,4\n"
-
-const bold_puzzle = """
-  <svg xmlns="http://www.w3.org/2000/svg" xmlns:xlink="http://www.w3.org/1999/xlink" width="800" height="564" viewBox="0 0 800 564" font-family="Helvetica, Arial, sans-serif">
-  <title>How many triangles?</title>
-  <rect width="800" height="564" fill="#ffffff"/>
-  <defs><g id="figure-5218518447305611447" stroke-linecap="round">
-  <line x1="0" y1="360" x2="360" y2="0"/>
-  <line x1="0" y1="360" x2="720" y2="360"/>
-  <line x1="360" y1="0" x2="360" y2="360"/>
-  <line x1="360" y1="0" x2="720" y2="360"/>
-  </g></defs>
-  <text x="400" y="66" font-size="40" font-weight="bold" text-anchor="middle" fill="#1f2933">How many triangles?</text>
-  <text x="400" y="102" font-size="18" font-weight="normal" text-anchor="middle" fill="#66727f">Count them at every size and tilt, including those made of smaller regions.</text>
-  <g transform="translate(40 140) scale(1)"><use xlink:href="#figure-5218518447305611447" stroke="#1f2933" stroke-width="24"/></g>
-  </svg>
-
-  """
-
-const bold_key = """
-  <svg xmlns="http://www.w3.org/2000/svg" xmlns:xlink="http://www.w3.org/1999/xlink" width="1064" height="436" viewBox="0 0 1064 436" font-family="Helvetica, Arial, sans-serif">
-  <title>3 triangles</title>
-  <rect width="1064" height="436" fill="#ffffff"/>
-  <defs><g id="figure-5218518447305611447" stroke-linecap="round">
-  <line x1="0" y1="360" x2="360" y2="0"/>
-  <line x1="0" y1="360" x2="720" y2="360"/>
-  <line x1="360" y1="0" x2="360" y2="360"/>
-  <line x1="360" y1="0" x2="720" y2="360"/>
-  </g></defs>
-  <g transform="translate(40 42) scale(0.4333)"><use xlink:href="#figure-5218518447305611447" stroke="#1f2933" stroke-width="11"/></g>
-  <text x="392" y="56" font-size="18" font-weight="normal" text-anchor="start" fill="#66727f">How many triangles? The key</text>
-  <text x="392" y="124" font-size="64" font-weight="bold" text-anchor="start" fill="#1f2933">3 triangles</text>
-  <text x="392" y="168" font-size="18" font-weight="normal" text-anchor="start" fill="#66727f">Each is shaded below in a thumbnail of its own.</text>
-  <text x="392" y="194" font-size="18" font-weight="normal" text-anchor="start" fill="#66727f">They&#39;re grouped by how many regions they&#39;re made of.</text>
-  <g transform="translate(40 240)">
-  <g class="heading"><rect x="0" y="0" width="312" height="2" fill="#1f2933"/><text x="0" y="26" font-size="13" font-weight="bold" text-anchor="start" fill="#1f2933">1 region</text><text x="0" y="46" font-size="13" font-weight="normal" text-anchor="start" fill="#66727f">2 triangles</text></g>
-  <g class="heading"><rect x="336" y="0" width="144" height="2" fill="#1f2933"/><text x="336" y="26" font-size="13" font-weight="bold" text-anchor="start" fill="#1f2933">2 regions</text><text x="336" y="46" font-size="13" font-weight="normal" text-anchor="start" fill="#66727f">1 triangle</text></g>
-  <g class="thumbnail"><g transform="translate(0 66) scale(0.2)"><polygon points="0,360 360,360 360,0" fill="#ffb627"/><use xlink:href="#figure-5218518447305611447" stroke="#66727f" stroke-width="10"/><polygon points="0,360 360,360 360,0" fill="none" stroke="#b93a06" stroke-width="15" stroke-linejoin="round"/></g><text x="72" y="157" font-size="13" font-weight="normal" text-anchor="middle" fill="#1f2933">1</text></g>
-  <g class="thumbnail"><g transform="translate(168 66) scale(0.2)"><polygon points="360,360 360,0 720,360" fill="#ffb627"/><use xlink:href="#figure-5218518447305611447" stroke="#66727f" stroke-width="10"/><polygon points="360,360 360,0 720,360" fill="none" stroke="#b93a06" stroke-width="15" stroke-linejoin="round"/></g><text x="240" y="157" font-size="13" font-weight="normal" text-anchor="middle" fill="#1f2933">2</text></g>
-  <g class="thumbnail"><g transform="translate(336 66) scale(0.2)"><polygon points="0,360 720,360 360,0" fill="#ffb627"/><use xlink:href="#figure-5218518447305611447" stroke="#66727f" stroke-width="10"/><polygon points="0,360 720,360 360,0" fill="none" stroke="#b93a06" stroke-width="15" stroke-linejoin="round"/></g><text x="408" y="157" font-size="13" font-weight="normal" text-anchor="middle" fill="#1f2933">3</text></g>
-  </g>
-  </svg>
-
-  """
+// ---- The pen ----
 
 test "a file's figure is drawn with the pen that was chosen" with scenarios {
   with_tool(() => {
@@ -398,16 +311,6 @@ test "a file's figure is drawn with the pen that was chosen" with scenarios {
     expect run_on(roof, "key --pen 10 -o key.svg") == CommandResult {}
     expect (saved("puzzle.svg"), saved("key.svg")) == (bold_puzzle, bold_key)
   })
-}
-
-// Takes a sheet that was made with no --pen. The widest go first, so that none is changed twice.
-fn thickened(sheet: Str, pen: Int) -> Text {
-  var bold = copy sheet
-  for extra in [5, 1, 0] {
-    bold = bold.replace("stroke-width=\"{4 + extra}\"", "stroke-width=\"{pen + extra}\"")
-  }
-
-  bold
 }
 
 test "the pen changes the widths of lines, and nothing else" with scenarios {
@@ -432,37 +335,11 @@ test "`count` and `lines` take a pen, and ignore it" with scenarios {
   })
 }
 
-// Each figure comes with the widest pens that its puzzle and its key take.
-fn each_tight_figure() -> (Text, Int, Int) {
-  if each(true, false) { return ("-n 50 -s 11", 17, 16) }  // Its narrowest gap is 21.6.
-
-  (figure, options, on_puzzle, on_key) = each(
-    ("0,0 720,0 360,600 0,0\n360,18 360,600", "", 14, 13),  // A line ends 18 short of another.
-    ("0,30 18,0 36,30 0,30\n0,720 720,720", "", 16, 11),    // A counted triangle is 30 wide.
-    ("0,0 36,0 36,36 0,36 0,0 36,36\n36,0 0,36\n0,720 720,720", "--shape squares", 10, 9),
-  )
-
-  write_file("figure.txt", figure)
-  ("--figure figure.txt {options}", on_puzzle, on_key)
-}
-
-fn check_widest_pen(sheet: Str, options: Str, widest: Int) {
-  command = "{sheet} {options}"
-  expect printed("{command} --pen {widest}") == thickened(printed(command), widest)
-
-  write_file("kept", "as it was")
-  for pen in [widest + 1, 24] {
-    refusal = CommandResult {
-      exit_code: 2,
-      stderr: "how-many: --pen {pen} would make this figure's lines run together. "
-        + "At the widest, its {sheet} takes {widest}\n",
-    }
-
-    expect run_command("{command} --pen {pen}") == refusal
-    expect run_command("{command} --pen {pen} -o kept") == refusal
-  }
-
-  expect saved("kept") == "as it was"
+test "no pen is too wide for `count` or `lines`" with scenarios {
+  with_tool(() => {
+    command = "{each("count", "lines")} {each_tight_figure().0}"
+    expect printed("{command} --pen 24") == printed(command)
+  })
 }
 
 test "a pen that would run lines together is refused, for the widest that fits" with scenarios {
@@ -489,10 +366,12 @@ test "a key refuses a pen whose outline would hide a shape's shading" with scena
   })
 }
 
-test "no pen is too wide for `count` or `lines`" with scenarios {
+test "lines inside a counted shape don't count against its shading" with scenarios {
   with_tool(() => {
-    command = "{each("count", "lines")} {each_tight_figure().0}"
-    expect printed("{command} --pen 24") == printed(command)
+    cut_square = "0,0 50,0 50,50 0,50 0,0 50,50\n0,100 720,100\n"
+    expect run_on(cut_square, "key --shape squares --pen 24 -o key.svg") == CommandResult {}
+    expect reader.thumbnails(saved("key.svg")).size == 1
+    expect saved("key.svg").count("stroke-width=\"29\"") == 1
   })
 }
 
@@ -508,16 +387,22 @@ test "a bold sheet still reports a missed total, and a rejected figure" with sce
   })
 }
 
-test "a key that's pasted after another puzzle shows its own figure" with scenarios {
+// ---- Saving ----
+
+test "a saved sheet is the one that's printed, and another seed's isn't" with scenarios {
   with_tool(() => {
-    (other, sheet) = (printed("puzzle -n 27 -s 8"), printed("key -n 5 -s 1"))
-    page = paper.pasted([other, sheet])
-    for picture in page[1].pictures() { picture.check_shows(reader.segments(sheet)) }
-    expect page == [Paper.of(other), Paper.of(sheet)]
+    expect run_command("puzzle -s 7 -o sheet.svg") == CommandResult {}
+    expect read_file("sheet.svg") == printed("puzzle -s 7")
+    expect reader.segments(printed("puzzle -s 7")) != reader.segments(printed("puzzle -s 8"))
   })
 }
 
-const same_file = "how-many: --out and --figure are the same file, so the figure would be lost\n"
+test "a sheet that can't be saved is reported" with scenarios {
+  with_tool(() => {
+    message = "how-many: couldn't write the sheet: \"no/sheet.svg\": no such file or folder\n"
+    expect run_command("puzzle -o no/sheet.svg") == CommandResult { exit_code: 3, stderr: message }
+  })
+}
 
 test "a key isn't saved over its own figure" with scenarios {
   with_tool(() => {
@@ -527,18 +412,6 @@ test "a key isn't saved over its own figure" with scenarios {
     expect run == CommandResult { exit_code: 2, stderr: same_file }
     expect printed("count --figure roof.txt") == "3 triangles\n1 region: 2\n2 regions: 1\n"
   })
-}
-
-// Saves a figure as roof.txt, and returns names that all lead to it.
-fn names_for(figure: Str) -> List<Text> {
-  write_file("roof.txt", figure)
-  io.make_folders("old")
-  file_details.make_symlink("roof.txt", "link")
-  file_details.make_symlink("../link", "old/link")
-  file_details.make_symlink(".", "folder")
-  file_details.make_hard_link("roof.txt", "twin")
-
-  ["roof.txt", "/here/roof.txt", "old/../roof.txt", "link", "old/link", "folder/roof.txt", "twin"]
 }
 
 test "no command loses the figure that it reads, whatever the file is called" with scenarios {
@@ -561,40 +434,11 @@ test "no command loses the figure that it reads, whatever the file is called" wi
   })
 }
 
-test "one file for both is reported before any other fault" with scenarios {
-  figure = each(roof, "not a figure", "0,0 720,0\n360,17 360,720", "0,0 720,0\n360,18 360,720")
-  with_tool(() => {
-    expect run_on(figure, "key -n 9 --pen 24 -o figure.txt")
-      == CommandResult { exit_code: 2, stderr: same_file }
-    expect saved("figure.txt") == figure
-  })
-}
-
 test "a copy of the figure's file may be replaced" with scenarios {
   with_tool(() => {
     write_file("copy.txt", roof)
     expect run_on(roof, "puzzle --pen 24 -o copy.txt") == CommandResult {}
     expect (saved("figure.txt"), saved("copy.txt")) == (roof, bold_puzzle)
-  })
-}
-
-test "a path that can't be followed is blamed on the option that gave it" with scenarios {
-  with_tool(() => {
-    file_details.make_symlink("loop", "loop")
-    reason = "\"loop\": the path or the operation is invalid\n"
-    expect run_on(roof, "count -o loop")
-      == CommandResult { exit_code: 3, stderr: "how-many: couldn't write the sheet: {reason}" }
-    expect run_command("count --figure loop -o figure.txt")
-      == CommandResult { exit_code: 2, stderr: "how-many: couldn't read the figure: {reason}" }
-    expect run_on("", "count -o loop")
-      == CommandResult { exit_code: 2, stderr: "how-many: the figure has no stroke\n" }
-  })
-}
-
-test "`lines` rewrites its own file all or nothing, whatever fails" with scenarios {
-  with_tool(() => {
-    write_file("roof.txt", roof)
-    check_all_or_nothing("lines --figure roof.txt -o roof.txt")
   })
 }
 
@@ -611,12 +455,54 @@ test "`lines` replaces its own file with the merged lines, which count the same"
   })
 }
 
+test "`lines` rewrites its own file all or nothing, whatever fails" with scenarios {
+  with_tool(() => {
+    write_file("roof.txt", roof)
+    check_all_or_nothing("lines --figure roof.txt -o roof.txt")
+  })
+}
+
+// ---- Which failure is told ----
+
+test "a wrong option makes no sheet" with scenarios {
+  (arguments, message) = each(
+    ("", "a command is needed"),
+    ("puzzle -n -1", "--total: can't be negative"),
+    ("puzzle --pen 25", "--pen: has to be from 4 to 24"),
+    ("key --pen 3", "--pen: has to be from 4 to 24"),
+    ("count --pen -4", "--pen: has to be from 4 to 24"),
+    ("lines --pen 4.5", "--pen has to be an integer"),
+    ("puzzle --shape circles", "--shape has to be one of triangles, squares"),
+    ("puzzle --shape squares --frame hexagon", "squares need --frame square"),
+  )
+
+  with_tool(() => {
+    expect run_command(arguments)
+      == CommandResult { exit_code: 2, stderr: "how-many: {message} (see --help)\n" }
+  })
+}
+
+test "one file for both is reported before any other fault" with scenarios {
+  figure = each(roof, "not a figure", "0,0 720,0\n360,17 360,720", "0,0 720,0\n360,18 360,720")
+  with_tool(() => {
+    expect run_on(figure, "key -n 9 --pen 24 -o figure.txt")
+      == CommandResult { exit_code: 2, stderr: same_file }
+    expect saved("figure.txt") == figure
+  })
+}
+
+test "a bad line is reported before the limit on pieces" with scenarios {
+  with_tool(() => {
+    expect run_on("0,0 1,0\n".repeat(5001) + "0,0", "lines").stderr.contains("line 5002:")
+  })
+}
+
 // Every case misses its total, and has an --out that can't be compared with the figure's file.
 test "a fault in the figure is told first, then the pen, then --out, then a miss" with scenarios {
   (figure, pen, exit_code, message) = each(
     ("# A slight bend\n0,0 10,0 20,1\n", 24, 4, "line 2: strokes make a shallow angle at 10,0"),
     (
-      "0,0 720,0 360,600 0,0\n360,18 360,600\n",
+      narrow_gap,
       15,
       2,
       "--pen 15 would make this figure's lines run together. At the widest, its puzzle takes 14",
@@ -635,16 +521,20 @@ test "a fault in the figure is told first, then the pen, then --out, then a miss
 
 test "a pen that doesn't fit is told, and not the miss" with scenarios {
   with_tool(() => {
-    run = run_on("0,0 720,0 360,600 0,0\n360,18 360,600\n", "puzzle --pen 15 -n 9")
+    run = run_on(narrow_gap, "puzzle --pen 15 -n 9")
     expect (run.exit_code, run.stdout) == (2, "") and run.stderr.ends_with("its puzzle takes 14\n")
   })
 }
 
-test "lines inside a counted shape don't count against its shading" with scenarios {
+test "a path that can't be followed is blamed on the option that gave it" with scenarios {
   with_tool(() => {
-    cut_square = "0,0 50,0 50,50 0,50 0,0 50,50\n0,100 720,100\n"
-    expect run_on(cut_square, "key --shape squares --pen 24 -o key.svg") == CommandResult {}
-    expect reader.thumbnails(saved("key.svg")).size == 1
-    expect saved("key.svg").count("stroke-width=\"29\"") == 1
+    file_details.make_symlink("loop", "loop")
+    reason = "\"loop\": the path or the operation is invalid\n"
+    expect run_on(roof, "count -o loop")
+      == CommandResult { exit_code: 3, stderr: "how-many: couldn't write the sheet: {reason}" }
+    expect run_command("count --figure loop -o figure.txt")
+      == CommandResult { exit_code: 2, stderr: "how-many: couldn't read the figure: {reason}" }
+    expect run_on("", "count -o loop")
+      == CommandResult { exit_code: 2, stderr: "how-many: the figure has no stroke\n" }
   })
 }
