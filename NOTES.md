@@ -41,7 +41,6 @@ as 9 cm, 8 is a millimeter.
 - Of two figures that are as near to the total, the one with fewer lines wins, symmetric or not.
 - Seeds share a figure most often for a small total. The same seed with a nearby total may give a
   figure that differs by just a line or two.
-- After a miss, the nearest figure that was found is written, with its true total and a message.
 
 **A figure's file**
 - A coordinate is just digits, and may have leading zeros. A comment may be in any encoding. A
